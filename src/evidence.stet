@@ -1,0 +1,88 @@
+// The checks that the probes have made, and which seconds they speak for.
+import json { Json }
+
+// A check is inconclusive if it says nothing about the court, as when its probe didn't answer.
+pub type Outcome = passed | failed | inconclusive
+
+// One attempt to file, through one probe.
+pub data Check {
+  at: Moment,  // when it began, by the witness's clock
+  probe: Text,
+  outcome: Outcome,
+  note: Text = "",
+  shift: Text,   // names a stretch of time in which the witness ran without a break
+  number: Size,  // counts this probe's checks in the shift, so that a lost one is noticed
+}
+
+pub Check is Json
+
+// The seconds from `start` up to but not including `end`, counted from 1970.
+pub data Span { start: Int, end: Int } where start <= end
+
+pub fn Span.size(self) -> Int { @end - @start }
+
+// Each probe's checks, in order of time. Where the clock was set back, two shifts cover the same
+// time. Their checks then alternate, so that they speak for nothing.
+pub type Evidence { pub readonly by_probe: Map<Text, List<Check>> }
+  claim every probe, history in @by_probe {
+    every check in history { check.probe == probe }
+  }
+
+pub fn Evidence.of(checks: [Check]) -> Evidence {
+  var by_probe = Map<Text, List<Check>>()
+  for check in checks.sorted_by(each => each.at) {
+    by_probe.get_or_insert(check.probe, []).push(check)
+  }
+
+  Evidence { by_probe }
+}
+
+// A probe saw an outcome at a second if it had that outcome both before and after. The two checks
+// have to be close together, with none lost between them, and no break in the witness's shift.
+pub spec fn saw(history: [Check], outcome: Outcome, max_gap: Int, second: Int) -> Bool {
+  any i in 1..history.size {
+    brackets(history[i - 1], history[i], outcome, max_gap, second)
+  }
+}
+
+spec fn brackets(
+  earlier: Check,
+  later: Check,
+  outcome: Outcome,
+  max_gap: Int,
+  second: Int,
+) -> Bool {
+  earlier.at.seconds() <= second < later.at.seconds()
+    and earlier.outcome == outcome
+    and later.outcome == outcome
+    and later.at.seconds() - earlier.at.seconds() <= max_gap
+    and later.shift == earlier.shift
+    and later.number == earlier.number + 1
+}
+
+fn Check.follows(self, earlier: Check, max_gap: Int) -> Bool {
+  @shift == earlier.shift
+    and @number == earlier.number + 1
+    and @at.seconds() - earlier.at.seconds() <= max_gap
+}
+
+// Says, for each second of the span, whether the probe with this history saw the outcome.
+pub fn sightings(history: [Check], outcome: Outcome, max_gap: Int, span: Span) -> List<Bool> {
+  claim result.size == span.end - span.start
+  claim every at in 0..result.size {
+    result[at] == saw(history, outcome, max_gap, span.start + at)
+  }
+
+  var seen = List.filled(span.size(), false)
+  for i in 1..history.size {
+    earlier = history[i - 1]
+    later = history[i]
+    if earlier.outcome != outcome or later.outcome != outcome { continue }
+    if not later.follows(earlier, max_gap) { continue }
+    for second in max(earlier.at.seconds(), span.start)..min(later.at.seconds(), span.end) {
+      seen[second - span.start] = true
+    }
+  }
+
+  seen
+}

@@ -1,0 +1,23 @@
+// Helpers that several modules' tests share.
+import ./evidence { Check, Outcome }
+
+// Makes a probe's checks from a picture with a character for each second from 0: + passed,
+// x failed, ? inconclusive, ! a check that was lost, | a restart of the witness, and a dot nothing.
+pub fn checks_from(probe: Str, picture: Str) -> List<Check> {
+  var checks = List<Check>(), shift = 0, number: Size = 0
+  for second, mark in picture.bytes {
+    if mark == '|' { shift += 1 }
+    if mark is '|' | '.' { continue }
+    number += 1
+    if mark == '!' { continue }
+    outcome: Outcome = match mark {
+      '+' => :passed
+      'x' => :failed
+      else => :inconclusive
+    }
+
+    checks.push(Check { at: Moment.from_seconds(second), probe, outcome, shift: "{shift}", number })
+  }
+
+  checks
+}
