@@ -1,5 +1,6 @@
 // Helpers that several modules' tests share.
 import ./evidence { Check, Outcome }
+import ./timeline { State }
 
 // Makes a probe's checks from a picture with a character for each second from 0: + passed,
 // x failed, ? inconclusive, ! a check that was lost, | a restart of the witness, and a dot nothing.
@@ -20,4 +21,13 @@ pub fn checks_from(probe: Str, picture: Str) -> List<Check> {
   }
 
   checks
+}
+
+// Reads a picture with a character for each second: + working, x unavailable and a dot unknown.
+pub fn states_from(picture: Str) -> List<State> {
+  picture.bytes.map(mark => match mark {
+    '+' => State.working
+    'x' => State.unavailable
+    else => State.unknown
+  })
 }

@@ -1,0 +1,41 @@
+import ./samples { checks_from, states_from }
+
+fn combined(required_probes: ProbeCount, pictures: [Str]) -> List<State> {
+  var checks = List<Check>()
+  for index, picture in pictures { checks.append(checks_from("probe {index}", picture)) }
+  span = Span { start: 0, end: pictures[0].size }
+  states(Evidence.of(checks), Standard { required_probes, max_gap: 4 }, span)
+}
+
+test "an outage lasts while the required number of probes agree" {
+  pictures: [Str] = [
+    "+.+.x.x.x.x.+.+",
+    "+.+.+.x.x.+.+.+",
+    "+.+.+.+.x.x.+.+",
+  ]
+  expect combined(2, pictures) == states_from("++++..xxxx..++.")
+  expect combined(3, pictures) == states_from("++..........++.")
+}
+
+test "one probe can't make an outage, however often it fails" {
+  expect combined(2, ["xxxxx", "+++++", "+++++"]) == states_from("++++.")
+  expect combined(2, ["xxxxx", "?????", "?????"]) == states_from(".....")
+}
+
+test "enough failing probes make an outage even if as many pass" {
+  expect combined(2, ["xx", "xx", "++", "++"]) == states_from("x.")
+}
+
+test "a restart in the middle of an outage is unknown" {
+  expect combined(2, ["xxx|xxx", "xxx|xxx"]) == states_from("xx..xx.")
+}
+
+test "a day with no checks is one unknown period" {
+  expect periods(combined(1, ["....."])) == [Period { state: :unknown, start: 0, end: 5 }]
+}
+
+test "periods are in order, and as long as they can be" (seconds: List<State>) {
+  found = periods(seconds)
+  expect found.flat_map(period => List.filled(period.end - period.start, period.state)) == seconds
+  for i in 1..found.size { expect found[i - 1].state != found[i].state }
+}
