@@ -1,4 +1,5 @@
 // Helpers that several modules' tests share.
+import time
 import ./evidence { Check, Outcome }
 import ./timeline { State }
 
@@ -31,3 +32,22 @@ pub fn states_from(picture: Str) -> List<State> {
     else => State.unknown
   })
 }
+
+pub fn date_of(text: Str) -> time.Date { time.Date.parse(text) else panic("that's a date") }
+
+// A court whose days may qualify after an hour's outage past noon, or ten minutes on end past
+// 23:00.
+pub const court_json = """
+  \{
+    "name": "Example District Court",
+    "time_zone": "America/New_York",
+    "first_day": "2027-02-25",
+    "holidays": ["2027-05-31"],
+    "thresholds": [
+      \{"from": "12:00", "seconds": 3600},
+      \{"from": "23:00", "until": "24:00", "seconds": 600, "continuous": true}
+    ],
+    "probes": ["east", "north", "west"],
+    "required_probes": 2
+  }
+  """
