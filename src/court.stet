@@ -114,6 +114,11 @@ pub fn Court.day(self, date: Date) -> Day {
   Day { date, zone: local, span }
 }
 
+// Formats the local time at this many seconds into the day.
+pub fn Day.format(self, pattern: Str, second: Size) -> Text {
+  @zone.format(pattern, Moment.from_seconds(@span.start + second))
+}
+
 // Where the clocks show a time twice, the window is the wider one.
 pub fn Day.window(self, threshold: Threshold) -> Window {
   (start, _) = @seconds_until(threshold.from)

@@ -1,6 +1,4 @@
-import ./samples { court_json, date_of }
-
-fn example() -> Court { json.decode_strict<Court>(court_json) }
+import ./samples { court_json, date_of, example_court }
 
 fn complaint(written: Str, replacement: Str) -> Text {
   _ = json.decode_strict<Court>(court_json.replace(written, replacement)) catch e { return "{e}" }
@@ -21,7 +19,7 @@ test "settings that can't be meant are refused, with the reason" {
   expect complaint(`"holidays"`, `"timing": {"max_gap": 60}, "holidays"`).contains("max_gap has to")
 }
 
-fn is_open(date: Str) -> Bool { example().is_open(date_of(date)) }
+fn is_open(date: Str) -> Bool { example_court().is_open(date_of(date)) }
 
 test is_open {
   "2027-05-28" => true
@@ -36,7 +34,7 @@ fn on_clock(text: Str) -> ClockTime { ClockTime.read(text) else panic("that's a 
 // Returns where a window starts and ends, in minutes from the start of the day.
 fn minutes(time_zone: Str, date: Str, from: Str, until: Str) -> (Int, Int) {
   threshold = Threshold { from: on_clock(from), until: on_clock(until), seconds: 1 }
-  window = Court { ..example(), time_zone }.day(date_of(date)).window(threshold)
+  window = Court { ..example_court(), time_zone }.day(date_of(date)).window(threshold)
   (window.start / 60, window.end / 60)
 }
 
@@ -54,7 +52,7 @@ test minutes {
 
 test "in every zone, a window lies inside a day on which the clocks change" {
   for time_zone in tzdata.names() {
-    court = Court { ..example(), time_zone }
+    court = Court { ..example_court(), time_zone }
     change = court.zone().next_change(date_of("2027-01-01").start_of_day()) else continue
     for moment in [change - 1s, change] {
       day = court.day(court.date_at(moment))

@@ -4,11 +4,18 @@ import json { Json }
 // A check is inconclusive if it says nothing about the court, as when its probe didn't answer.
 pub type Outcome = passed | failed | inconclusive
 
+pub table Step | words: Str {
+  sign_in      | "sign-in"
+  upload       | "upload"
+  receipt      | "receipt"
+}
+
 // One attempt to file, through one probe.
 pub data Check {
   at: Moment,  // when it began, by the witness's clock
   probe: Text,
   outcome: Outcome,
+  step: Step? = none,  // where it stopped, if it didn't pass
   note: Text = "",
   shift: Text,   // names a stretch of time in which the witness ran without a break
   number: Size,  // counts this probe's checks in the shift, so that a lost one is noticed
@@ -20,6 +27,7 @@ pub Check is Json
 pub data Span { start: Int, end: Int } where start <= end
 
 pub fn Span.size(self) -> Int { @end - @start }
+pub fn Span.contains(self, moment: Moment) -> Bool { @start <= moment.seconds() < @end }
 
 // Each probe's checks, in order of time. Where the clock was set back, two shifts cover the same
 // time. Their checks then alternate, so that they speak for nothing.

@@ -1,5 +1,7 @@
 // Helpers that several modules' tests share.
+import json
 import time
+import ./court { Court }
 import ./evidence { Check, Outcome }
 import ./timeline { State }
 
@@ -51,3 +53,31 @@ pub const court_json = """
     "required_probes": 2
   }
   """
+
+pub fn example_court() -> Court { json.decode_strict<Court>(court_json) }
+
+pub fn moment_of(text: Str) -> Moment { time.parse(text) else panic("that's a time") }
+
+// Makes a check a minute by each of these probes, from just before Friday 2027-02-26 in New York
+// until just after it. Uploads fail from 14:00 to 15:10, and the witness is down from 03:00 to
+// 04:00.
+pub fn friday_checks(probes: [Str]) -> List<Check> {
+  midnight = moment_of("2027-02-26T00:00:00-05:00")
+  var checks = List<Check>()
+  for minute in -1..=24 * 60 {
+    if 180 < minute < 240 { continue }
+    is_down = 840 <= minute <= 910
+    for probe in probes {
+      checks.push(Check {
+        at: midnight + 1m * minute,
+        probe,
+        outcome: if is_down { :failed } else { :passed },
+        step: if is_down { :upload } else { none },
+        shift: if minute <= 180 { "night" } else { "day" },
+        number: minute + 1,
+      })
+    }
+  }
+
+  checks
+}

@@ -1,0 +1,103 @@
+// Words what the checks show about one day.
+import time { Date }
+import unicode
+import ./court { Court, Day, Threshold }
+import ./evidence { Check, Evidence, Outcome, Step }
+import ./finding { Finding }
+import ./timeline { State }
+
+const finding_label = "Finding: "
+
+table explanation(found: Finding) -> Str {
+  :may_qualify      => "Confirmed outages met a threshold, so a deadline may be extended."
+  :undetermined     => "No threshold was confirmed as met, but one could have been in the unknown time."
+  :does_not_qualify => "No threshold was met, even if all the unknown time was an outage."
+  :court_closed     => "The court's calendar has it closed on this day, so no threshold applies."
+}
+
+// `checks` may include those of the days before and after.
+pub fn describe(settings: Court, date: Date, checks: [Check]) -> Text {
+  day = settings.day(date)
+  found = Evidence.of(checks)
+  seconds = timeline.states(found, settings.standard(), day.span)
+  windows = settings.thresholds.map(threshold => day.window(threshold))
+  verdict = finding.decide(seconds, windows, settings.is_open(date))
+  totals = State.all.map(state => "{length(seconds.count(each => each == state))} {state.name}")
+
+  """
+    Court: {settings.name}
+    Day: {day.format("%A %F", 0)}, {settings.time_zone}
+    {finding_label}{verdict.words}
+    {explanation(verdict)}
+
+    THRESHOLDS
+    {threshold_table(settings.thresholds, day, seconds)}
+    PERIODS
+    {period_table(day, seconds)}In all: {totals.join(", ")}.
+
+    CHECKS
+    {check_table(day, found)}Probes that have to agree: {settings.required_probes}.
+    A probe speaks for the time between two like results at most {settings.timing.max_gap} s apart.
+
+    """
+}
+
+// Reads the finding back from a text that includes a day's description.
+pub fn finding_in(text: Str) -> Finding? {
+  lines = text.lines()
+  Finding.all.first_where(each => lines.has("{finding_label}{each.words}"))
+}
+
+fn length(seconds: Int) -> Text {
+  "{seconds / 3600}:{(seconds / 60 % 60).zero_pad(2)}:{(seconds % 60).zero_pad(2)}"
+}
+
+fn threshold_table(thresholds: [Threshold], day: Day, seconds: [State]) -> Text {
+  var rows: List<List<Text>> = [["Hours", "Counting", "Needs", "Confirmed", "With unknown"]]
+  for threshold in thresholds {
+    window = day.window(threshold)
+    rows.push([
+      "{threshold.from} to {threshold.until}",
+      if threshold.continuous { "longest outage" } else { "all outages" },
+      length(threshold.seconds),
+      length(window.lost_time(seconds, :confirmed)),
+      length(window.lost_time(seconds, :at_worst)),
+    ])
+  }
+
+  unicode.format_table(rows, [:left, :left, :right, :right, :right])
+}
+
+fn period_table(day: Day, seconds: [State]) -> Text {
+  var rows: List<List<Text>> = [["From", "Until", "Length", "State"]]
+  for period in timeline.periods(seconds) {
+    rows.push([
+      day.format("%T %Z", period.start),
+      if period.end == seconds.size { "end of day" } else { day.format("%T %Z", period.end) },
+      length(period.end - period.start),
+      period.state.name,
+    ])
+  }
+
+  unicode.format_table(rows, [:left, :left, :right, :left])
+}
+
+fn check_table(day: Day, found: Evidence) -> Text {
+  var rows: List<List<Text>> = [["Probe", "Passed", "Failed", "Inconclusive", "Failed at"]]
+  for probe in found.by_probe.keys().sorted() {
+    checks = found.by_probe[probe].filter(check => day.span.contains(check.at))
+    if checks.is_empty() { continue }
+    counts = Outcome.all.map(outcome => "{checks.count(check => check.outcome == outcome)}")
+    rows.push([probe] + counts + [failed_steps(checks)])
+  }
+
+  if rows.size == 1 { return "No check was recorded on this day.\n" }
+  unicode.format_table(rows, [:left, :right, :right, :right, :left])
+}
+
+fn failed_steps(checks: [Check]) -> Text {
+  Step.all
+    .filter(step => checks.any(check => check.outcome is :failed and check.step == step))
+    .map(step => step.words)
+    .join(", ")
+}

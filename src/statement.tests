@@ -1,0 +1,53 @@
+import ./samples { date_of, example_court, friday_checks }
+
+fn friday(probes: [Str]) -> Text {
+  describe(example_court(), date_of("2027-02-26"), friday_checks(probes))
+}
+
+test "a day with an outage and a restart" {
+  expect friday(["west", "east"]) == """
+    Court: Example District Court
+    Day: Friday 2027-02-26, America/New_York
+    Finding: may qualify
+    Confirmed outages met a threshold, so a deadline may be extended.
+
+    THRESHOLDS
+    Hours           Counting          Needs  Confirmed  With unknown
+    12:00 to 24:00  all outages     1:00:00    1:10:00       1:12:00
+    23:00 to 24:00  longest outage  0:10:00    0:00:00       0:00:00
+
+    PERIODS
+    From          Until          Length  State
+    00:00:00 EST  03:00:00 EST  3:00:00  working
+    03:00:00 EST  04:00:00 EST  1:00:00  unknown
+    04:00:00 EST  13:59:00 EST  9:59:00  working
+    13:59:00 EST  14:00:00 EST  0:01:00  unknown
+    14:00:00 EST  15:10:00 EST  1:10:00  unavailable
+    15:10:00 EST  15:11:00 EST  0:01:00  unknown
+    15:11:00 EST  end of day    8:49:00  working
+    In all: 21:48:00 working, 1:10:00 unavailable, 1:02:00 unknown.
+
+    CHECKS
+    Probe  Passed  Failed  Inconclusive  Failed at
+    east     1310      71             0  upload
+    west     1310      71             0  upload
+    Probes that have to agree: 2.
+    A probe speaks for the time between two like results at most 180 s apart.
+
+    """
+}
+
+test "too few probes leave the day undetermined" {
+  expect finding_in(friday(["east"])) == :undetermined
+}
+
+test "a probe that has since been retired still counts" {
+  expect finding_in(friday(["east", "south"])) == :may_qualify
+}
+
+test "a Sunday when the clocks go back has 25 hours, and the court is closed" {
+  text = describe(example_court(), date_of("2027-11-07"), [])
+  expect finding_in(text) == :court_closed
+  expect text.contains("00:00:00 EDT  end of day  25:00:00  unknown\n")
+  expect text.contains("No check was recorded on this day.\n")
+}
