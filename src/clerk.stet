@@ -1,0 +1,77 @@
+// What the clerk's office does with a court's folder.
+import io
+import json
+import time { Date }
+import ./archive { Archive }
+import ./court { Court }
+import ./edition { Edition }
+import ./record
+import ./statement
+
+pub data BadSettings { problem: LogLine }
+
+pub type Refusal = before_first_day(Date) | not_begun(Date) | not_issued(Date)
+
+pub Refusal is Shown {
+  fn text(self) -> Text {
+    match self {
+      :before_first_day(first) => "statements begin on {first}"
+      :not_begun(date) => "{date} hasn't begun"
+      :not_issued(date) => "no statement has been issued for {date}"
+    }
+  }
+}
+
+pub fn read_court(folder: Path) -> Court {
+  contents = io.read("{folder}/court.json") catch e { fail BadSettings { problem: "{e}" } }
+  json.decode_strict<Court>(contents) catch e { fail BadSettings { problem: "court.json: {e}" } }
+}
+
+fn describe_day(folder: Path, settings: Court, date: Date) -> Text {
+  checks = record.checks_near(folder, settings.day(date).span, settings.timing.max_gap)
+  statement.describe(settings, date, checks)
+}
+
+// Describes a day as the record stands now, without issuing anything.
+pub fn draft(folder: Path, date: Date?) -> Text {
+  settings = read_court(folder)
+  today = settings.date_at(Clock.now())
+  chosen = date else today
+  if chosen < settings.first_day { fail Refusal.before_first_day(settings.first_day) }
+  if chosen > today { fail Refusal.not_begun(chosen) }
+
+  "DRAFT, NOT AN ISSUED STATEMENT\nTime that hasn't been checked yet is unknown.\n\n"
+    + describe_day(folder, settings, chosen)
+}
+
+// A check that begins up to max_gap after midnight can still speak for the day before. This is how
+// long it may take to be recorded once it has ended.
+const seconds_to_record = 60
+
+fn is_settled(settings: Court, date: Date, now: Moment) -> Bool {
+  wait = settings.timing.max_gap + settings.timing.probe_timeout + seconds_to_record
+  now.seconds() >= settings.day(date).span.end + wait
+}
+
+// Issues each statement that's due, even for a day when the witness never ran, and tells `report`.
+pub fn issue_due<E>(folder: Path, report: fn(Str) fails E) {
+  settings = read_court(folder)
+  _lock = archive.lock(folder)
+  var statements = Archive.open(folder)
+  for date in settings.first_day.through(settings.date_at(Clock.now())) {
+    if statements.has(date) or not is_settled(settings, date, Clock.now()) { continue }
+    original = Edition.original(date, Clock.now(), describe_day(folder, settings, date))
+    statements.add(date, original)
+    report("issued {date}: {finding_of(original)}")
+  }
+}
+
+fn finding_of(issued: Edition) -> Str {
+  (statement.finding_in(issued.text) else panic("every statement has a finding")).words
+}
+
+pub fn show(folder: Path, date: Date) -> Text {
+  statements = Archive.open(folder)
+  if not statements.has(date) { fail Refusal.not_issued(date) }
+  statements.read(date).text
+}
