@@ -4,13 +4,18 @@ import json
 import time { Date }
 import ./archive { Archive }
 import ./court { Court }
-import ./edition { Edition }
+import ./edition { Edition, Grounds }
 import ./record
 import ./statement
 
 pub data BadSettings { problem: LogLine }
 
-pub type Refusal = before_first_day(Date) | not_begun(Date) | not_issued(Date)
+pub type Refusal =
+  | before_first_day(Date)
+  | not_begun(Date)
+  | not_issued(Date)
+  | no_such_correction(Date, Size)
+  | nothing_to_correct(Date)
 
 pub Refusal is Shown {
   fn text(self) -> Text {
@@ -18,6 +23,9 @@ pub Refusal is Shown {
       :before_first_day(first) => "statements begin on {first}"
       :not_begun(date) => "{date} hasn't begun"
       :not_issued(date) => "no statement has been issued for {date}"
+      :no_such_correction(date, number) => "the statement for {date} has no correction {number}"
+      :nothing_to_correct(date) =>
+        "the statement for {date} already agrees with court.json and the record"
     }
   }
 }
@@ -57,11 +65,11 @@ fn is_settled(settings: Court, date: Date, now: Moment) -> Bool {
 pub fn issue_due<E>(folder: Path, report: fn(Str) fails E) {
   settings = read_court(folder)
   _lock = archive.lock(folder)
-  var statements = Archive.open(folder)
+  statements = Archive.open(folder)
   for date in settings.first_day.through(settings.date_at(Clock.now())) {
     if statements.has(date) or not is_settled(settings, date, Clock.now()) { continue }
     original = Edition.original(date, Clock.now(), describe_day(folder, settings, date))
-    statements.add(date, original)
+    statements.add(original)
     report("issued {date}: {finding_of(original)}")
   }
 }
@@ -70,8 +78,26 @@ fn finding_of(issued: Edition) -> Str {
   (statement.finding_in(issued.text) else panic("every statement has a finding")).words
 }
 
-pub fn show(folder: Path, date: Date) -> Text {
+// Returns the edition with this number, or else the one that's in force.
+pub fn show(folder: Path, date: Date, number: Size?) -> Text {
+  editions = Archive.open(folder).editions(date)
+  latest = editions.last() else fail Refusal.not_issued(date)
+  chosen = number else latest.number
+  (editions.get(chosen) else fail Refusal.no_such_correction(date, chosen)).text
+}
+
+// Works an issued day out again from the record, under the settings as they are now. One that
+// would change nothing is refused, so it's safe to repeat a correction that may not have finished.
+pub fn correct(folder: Path, date: Date, grounds: Grounds) -> Text {
+  settings = read_court(folder)
+  _lock = archive.lock(folder)
   statements = Archive.open(folder)
-  if not statements.has(date) { fail Refusal.not_issued(date) }
-  statements.read(date).text
+  editions = statements.editions(date)
+  latest = editions.last() else fail Refusal.not_issued(date)
+  description = describe_day(folder, settings, date)
+  if description == latest.description() { fail Refusal.nothing_to_correct(date) }
+
+  correction = latest.corrected(grounds, Clock.now(), description)
+  statements.add(correction)
+  correction.text
 }

@@ -5,8 +5,8 @@ fn sample() -> Edition {
 }
 
 test "a statement reads back, but not as another day's" {
-  expect Edition.read(sample().text, date_of("2027-02-26")) == sample()
-  expect Edition.read(sample().text, date_of("2027-02-25")) is none
+  expect Edition.read_original(sample().text, date_of("2027-02-26")) == sample()
+  expect Edition.read_original(sample().text, date_of("2027-02-25")) is none
 }
 
 test "any changed or missing byte is noticed" {
@@ -14,7 +14,17 @@ test "any changed or missing byte is noticed" {
   for at in 0..original.size {
     var changed = copy original.bytes
     changed[at] ^= 1
-    expect Edition.read(changed, date_of("2027-02-26")) is none
-    expect Edition.read(original.bytes[..at], date_of("2027-02-26")) is none
+    expect Edition.read_original(changed, date_of("2027-02-26")) is none
+    expect Edition.read_original(original.bytes[..at], date_of("2027-02-26")) is none
   }
+}
+
+test "a correction only follows the edition that it was made from" {
+  grounds = Grounds { by: "A. Clerk", reason: "A holiday was missing" }
+  first = sample().corrected(grounds, Moment.epoch(), "One\n\nTwo\n")
+  expect first.description() == "One\n\nTwo\n"
+  expect sample().read_correction(first.text) == first
+  expect first.read_correction(first.text) is none
+  expect Edition.original(first.date, Moment.epoch(), "Forged\n").read_correction(first.text)
+    is none
 }

@@ -7,20 +7,38 @@ import system
 import time { Date }
 import ./archive
 import ./clerk
+import ./court { Line }
+import ./edition { Grounds }
 
 // Records when a court's filing system was down. FOLDER has court.json, and all that's saved.
 type Command =
-  | draft(folder: cli.File, date: Date?)  // describe a day, or today, without issuing anything
-  | issue(folder: cli.File)               // issue the statements that are due
-  | show(folder: cli.File, date: Date)    // print a day's statement
+  | draft(folder: cli.File, date: Date?)      // describe a day, or today, without issuing anything
+  | issue(folder: cli.File)                   // issue the statements that are due
+  | show(folder: cli.File, date: Date, Show)  // print a day's statement
+  // work a day out again, as a numbered correction
+  | correct(folder: cli.File, date: Date, Correct)
+
+data Show {
+  correction: Size?,  // print correction N in place of the latest, or with 0 the original
+}
+
+data Correct {
+  by: Line,      // who is making the correction
+  reason: Line,  // why it's needed
+}
 
 Command is cli.Cli
+Show is cli.Cli
+Correct is cli.Cli { by as "--by NAME", reason as "--reason TEXT" }
 
 fn run(command: Command) {
   match command {
     :draft(folder, date) => io.write_stdout(clerk.draft(folder.path(), date))
     :issue(folder) => clerk.issue_due(folder.path(), line => io.write_stdout("{line}\n"))
-    :show(folder, date) => io.write_stdout(clerk.show(folder.path(), date))
+    :show(folder, date, show) => io.write_stdout(clerk.show(folder.path(), date, show.correction))
+    :correct(folder, date, Correct { by, reason }) => {
+      io.write_stdout(clerk.correct(folder.path(), date, Grounds { by, reason }))
+    }
   }
 }
 

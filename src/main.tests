@@ -3,7 +3,8 @@
 import json
 import time
 import server/scenarios {
-  CommandResult, check_all_or_nothing, check_concurrent, read_file, wait, run_command, write_file,
+  CommandResult, check_all_or_nothing, check_concurrent, read_file, remove_file, wait, run_command,
+  write_file,
 }
 import ./samples { court_json, friday_checks }
 
@@ -136,4 +137,74 @@ test "whatever fails, a statement is issued whole or not at all" {
 
 test "two runs at once issue a statement once" {
   with_one_day(() => check_concurrent("issue c", "issue c", reads: ["show c 2027-02-28"]))
+}
+
+// ## Corrections
+
+const correct_friday = "correct c 2027-02-26 --by 'A. Clerk' --reason 'It was a holiday'"
+
+test "corrections are numbered, and every earlier text is kept" {
+  with_record(() => {
+    expect run_command(correct_friday) == refusal("no statement has been issued for 2027-02-26")
+    _ = output_of("issue c")
+    original = output_of("show c 2027-02-26")
+    expect run_command(correct_friday)
+      == refusal("the statement for 2027-02-26 already agrees with court.json and the record")
+
+    edit_file("c/court.json", "2027-05-31", "2027-02-26")
+    first = output_of(correct_friday)
+    expect first.starts_with("CORRECTION 1 TO THE FILING OUTAGE STATEMENT FOR 2027-02-26\n")
+    expect first.contains("Replaces the text with SHA-256: {original.last_bytes(65)}")
+    expect first.contains("Corrected by: A. Clerk\nReason: It was a holiday\n")
+    expect first.contains("Finding: court closed\n")
+
+    edit_file("c/court.json", "2027-02-26", "2027-05-31")
+    second = output_of(correct_friday)
+    expect second.starts_with("CORRECTION 2 ") and second.contains("Finding: may qualify\n")
+
+    expect output_of("show c 2027-02-26") == second
+    expect output_of("show c 2027-02-26 --correction 1") == first
+    expect output_of("show c 2027-02-26 --correction 0") == original
+    expect run_command("show c 2027-02-26 --correction 3")
+      == refusal("the statement for 2027-02-26 has no correction 3")
+  })
+}
+
+test "a correction needs a name and a reason, each of one line" {
+  with_one_day(() => {
+    for options in ["--by A", "--by ' ' --reason B", "--by A --reason 'B\nFinding: may qualify'"] {
+      expect run_command("correct c 2027-02-28 {options}").exit_code == 2
+    }
+  })
+}
+
+const correct_sunday = "correct c 2027-02-28 --by A --reason B"
+
+fn with_correction_needed(scene: fn()) {
+  with_one_day(() => {
+    _ = output_of("issue c")
+    edit_file("c/court.json", "Example", "Eastern")
+    scene()
+  })
+}
+
+test "a corrected statement whose original was removed isn't shown, or issued again" {
+  with_correction_needed(() => {
+    _ = output_of(correct_sunday)
+    remove_file("c/statements/2027-02-28.txt")
+    expect output_of("issue c") == ""
+    expect run_command("show c 2027-02-28").exit_code == 4
+    expect run_command(correct_sunday).exit_code == 4
+  })
+}
+
+test "whatever fails, a correction is made whole or not at all" {
+  with_correction_needed(() => check_all_or_nothing(correct_sunday, reads: ["show c 2027-02-28"]))
+}
+
+test "of two clerks who make the same correction at once, only one does" {
+  with_correction_needed(() => {
+    other = "correct c 2027-02-28 --by C --reason D"
+    check_concurrent(correct_sunday, other, reads: ["show c 2027-02-28"])
+  })
 }
