@@ -17,6 +17,7 @@ pub data Court {
   probes: List<ProbeName>,
   required_probes: ProbeCount,
   timing: Timing = Timing {},
+  disregard: List<FaultyProbe> = [],
 }
   where not thresholds.is_empty(), "there has to be at least one threshold",
     Set.of(probes).size == probes.size, "two probes have the same name",
@@ -43,6 +44,9 @@ fn is_probe_name(name: Str) -> Bool {
   (first.is_letter() or first.is_digit())
     and name.bytes.all(b => b.is_letter() or b.is_digit() or b is '-' | '_' | '.' | '@')
 }
+
+// A probe whose checks aren't to count toward one day's statement.
+pub data FaultyProbe { probe: ProbeName, date: Date }
 
 pub type Seconds = Int where 1 <= it <= 86_400
 
@@ -102,6 +106,10 @@ pub fn Court.date_at(self, moment: Moment) -> Date { @zone().to_local(moment).da
 
 pub fn Court.is_open(self, date: Date) -> Bool {
   @open_on.has(Weekday.all[date.weekday() - 1]) and not @holidays.has(date)
+}
+
+pub fn Court.disregards(self, probe: Str, date: Date) -> Bool {
+  @disregard.any(faulty => faulty.probe == probe and faulty.date == date)
 }
 
 // One date on the court's clock, which is 23 or 25 hours long when the clocks change.

@@ -18,7 +18,7 @@ table explanation(found: Finding) -> Str {
 // `checks` may include those of the days before and after.
 pub fn describe(settings: Court, date: Date, checks: [Check]) -> Text {
   day = settings.day(date)
-  found = Evidence.of(checks)
+  found = Evidence.of(checks.filter(check => not settings.disregards(check.probe, date)))
   seconds = timeline.states(found, settings.standard(), day.span)
   windows = settings.thresholds.map(threshold => day.window(threshold))
   verdict = finding.decide(seconds, windows, settings.is_open(date))
@@ -36,7 +36,7 @@ pub fn describe(settings: Court, date: Date, checks: [Check]) -> Text {
     {period_table(day, seconds)}In all: {totals.join(", ")}.
 
     CHECKS
-    {check_table(day, found)}Probes that have to agree: {settings.required_probes}.
+    {check_table(settings, day, checks)}Probes that have to agree: {settings.required_probes}.
     A probe speaks for the time between two like results at most {settings.timing.max_gap} s apart.
 
     """
@@ -82,13 +82,14 @@ fn period_table(day: Day, seconds: [State]) -> Text {
   unicode.format_table(rows, [:left, :left, :right, :left])
 }
 
-fn check_table(day: Day, found: Evidence) -> Text {
+fn check_table(settings: Court, day: Day, nearby: [Check]) -> Text {
   var rows: List<List<Text>> = [["Probe", "Passed", "Failed", "Inconclusive", "Failed at"]]
-  for probe in found.by_probe.keys().sorted() {
-    checks = found.by_probe[probe].filter(check => day.span.contains(check.at))
-    if checks.is_empty() { continue }
+  by_probe = nearby.filter(check => day.span.contains(check.at)).group_by(check => check.probe)
+  for probe in by_probe.keys().sorted() {
+    checks = by_probe[probe]
+    name = if settings.disregards(probe, day.date) { "{probe} (disregarded)" } else { probe }
     counts = Outcome.all.map(outcome => "{checks.count(check => check.outcome == outcome)}")
-    rows.push([probe] + counts + [failed_steps(checks)])
+    rows.push([name] + counts + [failed_steps(checks)])
   }
 
   if rows.size == 1 { return "No check was recorded on this day.\n" }

@@ -51,3 +51,13 @@ test "a Sunday when the clocks go back has 25 hours, and the court is closed" {
   expect text.contains("00:00:00 EDT  end of day  25:00:00  unknown\n")
   expect text.contains("No check was recorded on this day.\n")
 }
+
+test "a faulty probe is disregarded on the day that's named, and the statement says so" (
+  is_friday: Bool,
+) {
+  date = date_of(if is_friday { "2027-02-26" } else { "2027-02-25" })
+  settings = Court { ..example_court(), disregard: [court.FaultyProbe { probe: "east", date }] }
+  text = describe(settings, date_of("2027-02-26"), friday_checks(["east", "west"]))
+  expect finding_in(text) == if is_friday { :undetermined } else { :may_qualify }
+  expect text.contains("east (disregarded)") == is_friday
+}
