@@ -86,6 +86,27 @@ pub fn show(folder: Path, date: Date, number: Size?) -> Text {
   (editions.get(chosen) else fail Refusal.no_such_correction(date, chosen)).text
 }
 
+// Tells `report` each day's finding. A damaged statement fails the call, but only at the end, so
+// that it doesn't hide the other days.
+pub fn list<E>(folder: Path, report: fn(Str) fails E) {
+  _ = read_court(folder)  // A mistyped folder mustn't look like one with no statements.
+  statements = Archive.open(folder)
+  var damage: archive.Damaged? = none
+  for date in statements.dates() {
+    editions = statements.editions(date) catch archive.Damaged(damaged) {
+      damage = damaged
+      report("{date}  DAMAGED")
+      continue
+    }
+
+    latest = editions.last() else panic("a listed day has a statement")
+    remark = if latest.number == 0 { "" } else { " (correction {latest.number})" }
+    report("{date}  {finding_of(latest)}{remark}")
+  }
+
+  if damage is some(damaged) { fail damaged }
+}
+
 // Works an issued day out again from the record, under the settings as they are now. One that
 // would change nothing is refused, so it's safe to repeat a correction that may not have finished.
 pub fn correct(folder: Path, date: Date, grounds: Grounds) -> Text {

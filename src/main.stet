@@ -14,6 +14,7 @@ import ./edition { Grounds }
 type Command =
   | draft(folder: cli.File, date: Date?)      // describe a day, or today, without issuing anything
   | issue(folder: cli.File)                   // issue the statements that are due
+  | list(folder: cli.File)                    // list each day's finding
   | show(folder: cli.File, date: Date, Show)  // print a day's statement
   // work a day out again, as a numbered correction
   | correct(folder: cli.File, date: Date, Correct)
@@ -31,10 +32,13 @@ Command is cli.Cli
 Show is cli.Cli
 Correct is cli.Cli { by as "--by NAME", reason as "--reason TEXT" }
 
+fn print(line: Str) { io.write_stdout("{line}\n") }
+
 fn run(command: Command) {
   match command {
     :draft(folder, date) => io.write_stdout(clerk.draft(folder.path(), date))
-    :issue(folder) => clerk.issue_due(folder.path(), line => io.write_stdout("{line}\n"))
+    :issue(folder) => clerk.issue_due(folder.path(), line => print(line))
+    :list(folder) => clerk.list(folder.path(), line => print(line))
     :show(folder, date, show) => io.write_stdout(clerk.show(folder.path(), date, show.correction))
     :correct(folder, date, Correct { by, reason }) => {
       io.write_stdout(clerk.correct(folder.path(), date, Grounds { by, reason }))

@@ -208,3 +208,26 @@ test "of two clerks who make the same correction at once, only one does" {
     check_concurrent(correct_sunday, other, reads: ["show c 2027-02-28"])
   })
 }
+
+// ## The list
+
+test "the list has the finding that's in force for each day, and goes on past damage" {
+  with_record(() => {
+    expect output_of("list c") == "" and run_command("list elsewhere").exit_code == 2
+    _ = output_of("issue c")
+    edit_file("c/court.json", "2027-05-31", "2027-02-26")
+    _ = output_of(correct_friday)
+    edit_file("c/statements/2027-02-27.txt", "court closed", "may qualify")
+    expect run_command("list c") == CommandResult {
+      exit_code: 4,
+      stdout: """
+        2027-02-25  undetermined
+        2027-02-26  court closed (correction 1)
+        2027-02-27  DAMAGED
+        2027-02-28  court closed
+
+        """,
+      stderr: "witness: 2027-02-27.txt isn't as it was issued\n",
+    }
+  })
+}
