@@ -18,4 +18,4 @@
 3. Time when the witness itself was down is always unknown.
 4. A day is only said to qualify on confirmed outages, and is never ruled out on unknown time.
 5. An issued statement changes only through a numbered correction, and the earlier text is kept.
-6. A fault in a probe, or in the way to it, is never blamed on the court.
+6. A probe that is silent, broken or refused entry is never taken as evidence against the court.

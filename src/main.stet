@@ -3,12 +3,14 @@
 // Keeps a record of when a court's filing system was down, and issues a statement for each day.
 import cli
 import io
+import json
 import system
 import time { Date }
 import ./archive
 import ./clerk
 import ./court { Line }
 import ./edition { Grounds }
+import ./filing
 
 // Records when a court's filing system was down. FOLDER has court.json, and all that's saved.
 type Command =
@@ -18,6 +20,13 @@ type Command =
   | show(folder: cli.File, date: Date, Show)  // print a day's statement
   // work a day out again, as a numbered correction
   | correct(folder: cli.File, date: Date, Correct)
+  | check(Check)  // on a probe: try to file at COURT_URL, as COURT_USER with COURT_PASSWORD
+
+data Check {
+  time_limit: TimeLimit = 60s,  // how long the three steps may take together
+}
+
+type TimeLimit = Duration where it >= 1s
 
 data Show {
   correction: Size?,  // print correction N in place of the latest, or with 0 the original
@@ -29,6 +38,7 @@ data Correct {
 }
 
 Command is cli.Cli
+Check is cli.Cli
 Show is cli.Cli
 Correct is cli.Cli { by as "--by NAME", reason as "--reason TEXT" }
 
@@ -42,6 +52,13 @@ fn run(command: Command) {
     :show(folder, date, show) => io.write_stdout(clerk.show(folder.path(), date, show.correction))
     :correct(folder, date, Correct { by, reason }) => {
       io.write_stdout(clerk.correct(folder.path(), date, Grounds { by, reason }))
+    }
+    :check(options) => {
+      account = filing.Account.from_environment() catch e {
+        fail clerk.BadSettings { problem: "{e}" }
+      }
+
+      print(json.encode(filing.check(account, options.time_limit)))
     }
   }
 }

@@ -1,0 +1,121 @@
+// The check that runs on a probe: it signs in, uploads a test document and waits for the receipt.
+import client
+import codec
+import error
+import json { Json }
+import settings
+import sha256
+import tasks
+import web { SendResult }
+import ./answer { Answer }
+import ./evidence { Outcome, Step }
+
+pub type Account { site: web.Site, user: Text, password: web.Auth }
+
+pub fn Account.from_environment() -> Account {
+  url = settings.url("COURT_URL") else fail error.bad_request("COURT_URL isn't set")
+  user = settings.text("COURT_USER") else fail error.bad_request("COURT_USER isn't set")
+  password = web.body_field_from_env("password", "COURT_PASSWORD", url)
+  Account { site: web.site(url), user: "{user}", password }
+}
+
+data SignIn is Json { user: Text }
+data Session is Json { token: Text }
+data Filing is Json { id: Text }
+data Receipt is Json { sha256: Text }
+
+// A step that doesn't pass fails with the check's answer.
+pub fn check(account: Account, time_limit: Duration) -> Answer {
+  attempt = Attempt { account, deadline: Clock.monotonic() + time_limit }
+  document = "Test filing {codec.hex(Random.bytes(16))} by the outage witness. Do not docket.\n"
+
+  // The answer says why a call failed, so the client needn't log it too.
+  with Http = client.new_pool(quiet: true) {
+    {
+      session = attempt.sign_in()
+      receipt = attempt.wait_for_receipt(session, attempt.upload(session, document))
+      if receipt.sha256.lower_ascii() != codec.hex(sha256.sha256(document)) {
+        fail failed(:receipt, "it's for another document")
+      }
+
+      Answer { outcome: :passed }
+    } catch stopped {
+      stopped
+    }
+  }
+}
+
+fn failed(step: Step, note: Str) -> Answer { Answer { outcome: :failed, step, note } }
+
+type Attempt { account: read Account, deadline: MonotonicTime }
+
+fn Attempt.sign_in(self) -> Session {
+  request = web.Request { method: "POST", body: :json(json.encode(SignIn { user: @account.user })) }
+  read_body<Session>(:sign_in, @send(:sign_in, "/sign-in", @account.password, request))
+}
+
+fn Attempt.upload(self, session: Session, document: Str) -> Filing {
+  request = web.Request { method: "POST", body: :bytes("text/plain", document) }
+  read_body<Filing>(:upload, @send_signed_in(:upload, "/filings", session, request))
+}
+
+// The court responds with 202 until the receipt is ready.
+fn Attempt.wait_for_receipt(self, session: Session, filing: Filing) -> Receipt {
+  loop {
+    response = @send_signed_in(:receipt, "/filings/{filing.id}/receipt", session, web.Request {})
+    if response.status != 202 { return read_body<Receipt>(:receipt, response) }
+    if @deadline - Clock.monotonic() <= 1s { fail failed(:receipt, "none came in time") }
+    if tasks.sleep(1s) is not :woke { fail Answer { outcome: :inconclusive, note: "interrupted" } }
+  }
+}
+
+fn Attempt.send_signed_in(
+  self,
+  step: Step,
+  path: Url,
+  session: Session,
+  request: web.Request,
+) -> web.Response {
+  bearer = "Bearer {session.token}"
+  @send(step, path, none, web.Request {
+    ..request,
+    headers: [("authorization", bearer)],
+    credential_headers: web.allow_credential_headers(),
+  })
+}
+
+fn Attempt.send(
+  self,
+  step: Step,
+  path: Url,
+  auth: web.Auth?,
+  request: web.Request,
+) -> web.Response {
+  api = web.Client { site: @account.site, auth, timeout: @deadline - Clock.monotonic() }
+  sent = api.send(path, request)
+  if sent is :response(response) and response.ok() { return response }
+  fail Answer { outcome: blame(sent), step, note: sent.describe() }
+}
+
+// A maintenance page often comes with a 200.
+fn read_body<T: Json + Owned>(step: Step, response: web.Response) -> T {
+  json.decode<T>(response.body) catch _ { fail failed(step, "the response can't be understood") }
+}
+
+// Decides whether a call that didn't succeed counts against the court. A refusal such as a 401 or a
+// 429 doesn't, since all the probes would agree on it if their own password had expired.
+fn blame(sent: SendResult) -> Outcome {
+  claim if sent.status() is some(status) and 300 <= status < 500 { result is :inconclusive }
+
+  is_outage = match sent {
+    :response(response) => response.status >= 500
+    :truncated(status, _) => not (300 <= status < 500)
+    :too_large(status, _) => status >= 500
+    :lost(_) | :timed_out => true
+    :not_sent(:refused(_) | :timed_out | :peer_closed) => true
+    :not_sent(:untrusted(problem)) => problem is :expired_or_not_yet_valid
+    :not_sent(_) | :invalid(_) | :canceled(_) => false
+  }
+
+  if is_outage { :failed } else { :inconclusive }
+}
