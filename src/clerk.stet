@@ -16,11 +16,13 @@ pub type Refusal =
   | not_issued(Date)
   | no_such_correction(Date, Size)
   | nothing_to_correct(Date)
+  | already_watching
 
 pub Refusal is Shown {
   fn text(self) -> Text {
     match self {
       :before_first_day(first) => "statements begin on {first}"
+      :already_watching => "another witness is watching from this folder"
       :not_begun(date) => "{date} hasn't begun"
       :not_issued(date) => "no statement has been issued for {date}"
       :no_such_correction(date, number) => "the statement for {date} has no correction {number}"

@@ -4,6 +4,7 @@
 import cli
 import io
 import json
+import sockets
 import system
 import time { Date }
 import ./archive
@@ -11,9 +12,11 @@ import ./clerk
 import ./court { Line }
 import ./edition { Grounds }
 import ./filing
+import ./watch
 
 // Records when a court's filing system was down. FOLDER has court.json, and all that's saved.
 type Command =
+  | watch(folder: cli.File, Watch)            // run the probes until stopped
   | draft(folder: cli.File, date: Date?)      // describe a day, or today, without issuing anything
   | issue(folder: cli.File)                   // issue the statements that are due
   | list(folder: cli.File)                    // list each day's finding
@@ -21,6 +24,10 @@ type Command =
   // work a day out again, as a numbered correction
   | correct(folder: cli.File, date: Date, Correct)
   | check(Check)  // on a probe: try to file at COURT_URL, as COURT_USER with COURT_PASSWORD
+
+data Watch {
+  via: cli.Setting,  // the program that runs a check on the probe whose name it's given
+}
 
 data Check {
   time_limit: TimeLimit = 60s,  // how long the three steps may take together
@@ -38,14 +45,21 @@ data Correct {
 }
 
 Command is cli.Cli
+Watch is cli.Cli { via as "--via PROGRAM" }
 Check is cli.Cli
 Show is cli.Cli
 Correct is cli.Cli { by as "--by NAME", reason as "--reason TEXT" }
 
 fn print(line: Str) { io.write_stdout("{line}\n") }
 
+fn watch_until_signal(folder: Path, via: cli.Setting) {
+  (_, received) = sockets.until_signal([:int, :term, :hup], 10s, () => watch.run(folder, via))
+  if received is some(signal) { Signals.exit_with_signal(signal) }
+}
+
 fn run(command: Command) {
   match command {
+    :watch(folder, options) => watch_until_signal(folder.path(), options.via)
     :draft(folder, date) => io.write_stdout(clerk.draft(folder.path(), date))
     :issue(folder) => clerk.issue_due(folder.path(), line => print(line))
     :list(folder) => clerk.list(folder.path(), line => print(line))

@@ -1,0 +1,140 @@
+// These tests run `witness watch` with scripted probes. Each begins at 04:00 on Monday 2027-03-01,
+// by the court's clock.
+import exec { Script }
+import server/scenarios {
+  HostProcess, move_clock, power_loss, run_command, set_disk_fault, start_command, wait,
+}
+import ./main
+import ./samples { court_json }
+
+with scenarios
+
+fn saying(line: Str) -> Script { Script { steps: [:sleep(200ms), :stdout("{line}\n")] } }
+
+fn passing() -> Script { saying(`{"outcome": "passed"}`) }
+
+fn failing() -> Script {
+  saying(`{"outcome": "failed", "step": "upload", "note": "503"}`)
+}
+
+fn hanging() -> Script { Script { steps: [:sleep(24h)] } }
+
+fn set_probes(east: Script, north: Script, west: Script) {
+  Exec.register("reach", east, ["east"])
+  Exec.register("reach", north, ["north"])
+  Exec.register("reach", west, ["west"])
+}
+
+fn set_all(script: Script) { set_probes(script, script, script) }
+
+fn start_watch() -> HostProcess { start_command("watch c --via reach") }
+
+fn with_witness(settings: Str = court_json, scene: fn(HostProcess)) {
+  scenarios.run(main.main, autostart: false, files: [("c/court.json", settings.bytes)], () => {
+    set_all(passing())
+    scene(start_watch())
+  })
+}
+
+// Returns when each of today's periods begins, and its state, from the first that's known.
+fn periods() -> List<Text> {
+  lines = run_command("draft c").stdout.lines().filter(line => line.contains(" EST  "))
+  lines[1..].map(line => "{line[..8]} {line.words().last() else panic("it has a state")}")
+}
+
+test "an outage is narrowed down by the faster checks" {
+  with_witness(witness => {
+    wait(5m + 5s)
+    set_all(failing())
+    wait(10m)
+    set_all(passing())
+    wait(5m)
+    expect periods() == [
+      "04:00:01 working",
+      "04:04:40 unknown",
+      "04:05:21 unavailable",
+      "04:15:00 unknown",
+      "04:15:10 working",
+      "04:19:40 unknown",
+    ]
+    expect witness.stderr().count("failed at upload: 503\n") == 3
+  })
+}
+
+test "probes that hang, crash or babble are no outage" {
+  broken = each(
+    hanging(),
+    Script { ..failing(), code: 255 },
+    Script { runnable: false },
+    saying("failed"),
+    saying("x".repeat(100_000)),
+  )
+  with_witness(witness => {
+    wait(2m + 5s)
+    set_all(broken)
+    wait(10m)
+    expect periods() == ["04:00:01 working", "04:01:40 unknown"]
+    expect witness.stderr().count("inconclusive: the probe") == 3
+  })
+}
+
+test "a probe that hangs doesn't hold up the others" {
+  with_witness(_ => {
+    set_probes(hanging(), failing(), failing())
+    wait(65s)
+    expect periods() == ["04:00:01 unavailable", "04:01:00 unknown"]
+  })
+}
+
+test "the witness's downtime is unknown, however it was stopped" {
+  stop = each("term", "kill", "power")
+  with_witness(witness => {
+    set_all(failing())
+    wait(65s)
+    match stop {
+      "term" => witness.signal(:term)
+      "kill" => witness.signal(:kill)
+      else => power_loss()
+    }
+
+    wait(5s)
+    expect witness.exit_code() is not none
+    _ = start_watch()
+    wait(35s)
+    expect periods()
+      == ["04:00:01 unavailable", "04:01:00 unknown", "04:01:11 unavailable", "04:01:40 unknown"]
+  })
+}
+
+test "time that the witness slept through is unknown" {
+  with_witness(_ => {
+    set_all(failing())
+    wait(65s)
+    move_clock(20s)
+    wait(35s)
+    expect periods()
+      == ["04:00:01 unavailable", "04:01:00 unknown", "04:01:27 unavailable", "04:01:57 unknown"]
+  })
+}
+
+test "time whose checks couldn't be saved is unknown, and the watch goes on" {
+  with_witness(witness => {
+    set_all(failing())
+    wait(65s)
+    set_disk_fault(:full)
+    wait(30s)
+    set_disk_fault(:ok)
+    wait(30s)
+    expect periods()
+      == ["04:00:01 unavailable", "04:01:00 unknown", "04:01:40 unavailable", "04:02:00 unknown"]
+    expect witness.stderr().contains("a check wasn't recorded")
+  })
+}
+
+test "a second witness in the same folder is refused" {
+  with_witness(_ => {
+    wait(1s)
+    second = run_command("watch c --via reach")
+    expect second.exit_code == 1 and second.stderr.contains("another witness")
+  })
+}
