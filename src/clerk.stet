@@ -10,6 +10,10 @@ import ./statement
 
 pub data BadSettings { problem: LogLine }
 
+pub BadSettings is Shown {
+  fn text(self) -> LogLine { @problem }
+}
+
 pub type Refusal =
   | before_first_day(Date)
   | not_begun(Date)

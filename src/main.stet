@@ -16,7 +16,7 @@ import ./watch
 
 // Records when a court's filing system was down. FOLDER has court.json, and all that's saved.
 type Command =
-  | watch(folder: cli.File, Watch)            // run the probes until stopped
+  | watch(folder: cli.File, Watch)            // run the probes and issue statements, until stopped
   | draft(folder: cli.File, date: Date?)      // describe a day, or today, without issuing anything
   | issue(folder: cli.File)                   // issue the statements that are due
   | list(folder: cli.File)                    // list each day's finding
@@ -82,7 +82,7 @@ fn main() -> u8 {
   run(command) catch e {
     return match e {
       clerk.Refusal(refusal) => io.report(1, "witness: {system.unquoted_line(refusal.text())}")
-      clerk.BadSettings(bad) => io.report(2, "witness: {bad.problem}")
+      clerk.BadSettings(bad) => io.report(2, "witness: {bad}")
       io.Error(failure) => io.report(3, "witness: {failure}")
       archive.Damaged(damaged) => io.report(4, "witness: {damaged.file} isn't as it was issued")
     }

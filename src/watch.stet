@@ -1,5 +1,5 @@
-// The running witness: a task for each probe, so that a slow one holds up no other, and one for
-// the pulse.
+// The running witness: a task for each probe, so that a slow one holds up no other, one for the
+// pulse and one for the statements.
 import cli
 import codec
 import io
@@ -26,6 +26,7 @@ pub fn run(folder: Path, via: cli.Setting) {
   with Duty = Schedule.new(settings.timing, settings.probes.size, run_name, Clock.now()) {
     _ = tasks.all(
       () => keep_pulse(),
+      () => keep_issuing(folder),
       () => tasks.map_index(settings.probes.size, index => {
         keep_checking(folder, via, index, settings.probes[index], timeout)
       }),
@@ -40,6 +41,17 @@ fn wait_for_next_second() -> Bool {
 
 fn keep_pulse() {
   while wait_for_next_second() { Duty.pulse(Clock.now()) }
+}
+
+// Each round reads court.json again, so a holiday that has been added needs no restart.
+fn keep_issuing(folder: Path) {
+  loop {
+    clerk.issue_due(folder, line => Log.line(system.unquoted_line(line))) catch e {
+      if not tasks.is_canceled() { Log.line("can't issue statements: {e}") }
+    }
+
+    if tasks.sleep(1m) is not :woke { return }
+  }
 }
 
 fn keep_checking(folder: Path, via: cli.Setting, index: Size, name: Str, timeout: Duration) {

@@ -2,7 +2,7 @@
 // by the court's clock.
 import exec { Script }
 import server/scenarios {
-  HostProcess, move_clock, power_loss, run_command, set_disk_fault, start_command, wait,
+  HostProcess, move_clock, power_loss, run_command, set_disk_fault, start_command, wait, write_file,
 }
 import ./main
 import ./samples { court_json }
@@ -136,5 +136,46 @@ test "a second witness in the same folder is refused" {
     wait(1s)
     second = run_command("watch c --via reach")
     expect second.exit_code == 1 and second.stderr.contains("another witness")
+  })
+}
+
+// A long wait otherwise moves the clock in jumps, which the witness takes for its own downtime.
+const every_second = 3600
+
+// It's 23:00 on Sunday 2027-02-28 at this court, which is open every day.
+fn late_court() -> Text {
+  court_json
+    .replace("America/New_York", "Pacific/Honolulu")
+    .replace(
+      `"holidays"`,
+      `"open_on": ["mon", "tue", "wed", "thu", "fri", "sat", "sun"], "holidays"`,
+    )
+}
+
+test "the watch issues the days that it missed, and then each day soon after midnight" {
+  with_witness(late_court(), witness => {
+    wait(49m, every_second)
+    set_all(failing())
+    wait(15m, every_second)
+    expect run_command("list c").stdout.lines().last() == "2027-02-27  undetermined"
+
+    wait(3m)
+    expect run_command("list c").stdout.lines().last() == "2027-02-28  may qualify"
+    expect run_command("show c 2027-02-28").stdout.contains("end of day     0:10:59  unavailable\n")
+    expect witness.stderr().count("issued ") == 4
+  })
+}
+
+test "a broken court.json delays the statements, but not the checks" {
+  with_witness(late_court(), witness => {
+    wait(55m, every_second)
+    write_file("c/court.json", "\{")
+    wait(15m, every_second)
+    expect witness.stderr().contains("can't issue statements: court.json")
+
+    write_file("c/court.json", late_court().replace("2027-05-31", "2027-02-28"))
+    wait(1m)
+    text = run_command("show c 2027-02-28").stdout
+    expect text.contains("Finding: court closed\n") and text.contains("In all: 0:59:59 working")
   })
 }
