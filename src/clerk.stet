@@ -76,12 +76,8 @@ pub fn issue_due<E>(folder: Path, report: fn(Str) fails E) {
     if statements.has(date) or not is_settled(settings, date, Clock.now()) { continue }
     original = Edition.original(date, Clock.now(), describe_day(folder, settings, date))
     statements.add(original)
-    report("issued {date}: {finding_of(original)}")
+    report("issued {date}: {original.finding().words}")
   }
-}
-
-fn finding_of(issued: Edition) -> Str {
-  (statement.finding_in(issued.text) else panic("every statement has a finding")).words
 }
 
 // Returns the edition with this number, or else the one that's in force.
@@ -107,7 +103,7 @@ pub fn list<E>(folder: Path, report: fn(Str) fails E) {
 
     latest = editions.last() else panic("a listed day has a statement")
     remark = if latest.number == 0 { "" } else { " (correction {latest.number})" }
-    report("{date}  {finding_of(latest)}{remark}")
+    report("{date}  {latest.finding().words}{remark}")
   }
 
   if damage is some(damaged) { fail damaged }

@@ -5,6 +5,8 @@ import sha256
 import time { Date }
 import zone
 import ./court { Line }
+import ./finding { Finding }
+import ./statement
 
 const digest_label = "SHA-256 of the lines above: "
 
@@ -27,6 +29,10 @@ fn Edition.above_digest(self) -> Str {
 pub fn Edition.description(self) -> Str {
   (_, below_heading) = @above_digest().cut_text("\n\n")
   (below_heading else panic("a blank line ends the heading")).trim_suffix("\n")
+}
+
+pub fn Edition.finding(self) -> Finding {
+  statement.finding_in(@text) else panic("every edition has a finding")
 }
 
 fn original_title(date: Date) -> Text { "FILING OUTAGE STATEMENT FOR {date}\n" }
@@ -66,5 +72,7 @@ pub fn Edition.read_correction(self, contents: [u8]) -> Edition? {
 fn verified(contents: [u8], title: Str) -> Str? {
   text = try contents.utf8()
   above = text[..try last_line_start(text)]
-  if text == with_digest(above) and text.starts_with(title) { text } else { none }
+  has_every_part =
+    text.starts_with(title) and above.contains("\n\n") and statement.finding_in(text) is not none
+  if has_every_part and text == with_digest(above) { text } else { none }
 }

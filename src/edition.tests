@@ -1,7 +1,7 @@
 import ./samples { date_of }
 
 fn sample() -> Edition {
-  Edition.original(date_of("2027-02-26"), Moment.epoch(), "Finding: é\n")
+  Edition.original(date_of("2027-02-26"), Moment.epoch(), "Court: Québec\nFinding: undetermined\n")
 }
 
 test "a statement reads back, but not as another day's" {
@@ -21,10 +21,16 @@ test "any changed or missing byte is noticed" {
 
 test "a correction only follows the edition that it was made from" {
   grounds = Grounds { by: "A. Clerk", reason: "A holiday was missing" }
-  first = sample().corrected(grounds, Moment.epoch(), "One\n\nTwo\n")
-  expect first.description() == "One\n\nTwo\n"
+  first = sample().corrected(grounds, Moment.epoch(), "Finding: court closed\n\nMore\n")
+  expect first.description() == "Finding: court closed\n\nMore\n"
   expect sample().read_correction(first.text) == first
   expect first.read_correction(first.text) is none
   expect Edition.original(first.date, Moment.epoch(), "Forged\n").read_correction(first.text)
     is none
+}
+
+test "a file with a good digest but no finding, or no end to its heading, isn't a statement" {
+  date = date_of("2027-02-26")
+  rest = each("\nFinding: maybe\n", "Finding: may qualify\n")
+  expect Edition.read_original(with_digest(original_title(date) + rest), date) is none
 }
