@@ -5,3 +5,6 @@ limits src/main.stet
   may edit args
   may connect to $COURT_URL with COURT_PASSWORD
   may run $--via *
+  only src/probe may use programs
+  only src/filing may use network
+  only src/record may use io.append_lines

@@ -2,6 +2,7 @@
 //
 // Keeps a record of when a court's filing system was down, and issues a statement for each day.
 import cli
+import exec
 import io
 import json
 import sockets
@@ -13,6 +14,19 @@ import ./court { Line }
 import ./edition { Grounds }
 import ./filing
 import ./watch
+
+// The witness never overwrites, renames or removes a file. It saves statements under new names and
+// appends to the record. What the operator's --via program does is beyond this claim.
+claim never uses files except [
+  files.read,
+  io.lock,
+  io.make_folders,
+  io.sync,
+  io.save_new,
+  io.write_stdout,
+  io.append_lines,
+  exec.run,
+]
 
 // Records when a court's filing system was down. FOLDER has court.json, and all that's saved.
 type Command =
