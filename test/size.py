@@ -1,0 +1,45 @@
+#!/usr/bin/env python3
+"""Issues the busiest day that the settings allow for five probes, among years of missed days."""
+import datetime, json, os, pathlib, subprocess, time
+
+
+def timed(*arguments):
+    began = time.monotonic()
+    ran = subprocess.run([os.environ["PROGRAM"], *arguments], check=True, stdout=subprocess.PIPE, text=True)
+    print(f"{arguments[0]}: {time.monotonic() - began:.1f} s")
+    return ran.stdout
+
+
+probes = [f"probe-{index}" for index in range(5)]
+os.makedirs("court/checks")
+today = datetime.datetime.now(datetime.timezone.utc).date()
+busy_day = today - datetime.timedelta(days=10)
+settings = {
+    "name": "Test Court",
+    "time_zone": "UTC",
+    "first_day": str(today - datetime.timedelta(days=730)),
+    "open_on": ["mon", "tue", "wed", "thu", "fri", "sat", "sun"],
+    "thresholds": [{"seconds": 8 * 3600}],
+    "probes": probes,
+    "required_probes": 3,
+}
+pathlib.Path("court/court.json").write_text(json.dumps(settings))
+
+# Every probe checks every second, and the court changes its state every three.
+with open(f"court/checks/{busy_day}.jsonl", "w") as log:
+    for second in range(86_400):
+        at = f"{busy_day}T{second // 3600:02}:{second // 60 % 60:02}:{second % 60:02}Z"
+        outcome = "passed" if second // 3 % 2 else "failed"
+        for probe in probes:
+            log.write(f'{{"at":"{at}","probe":"{probe}","outcome":"{outcome}","shift":"s","number":{second}}}\n')
+
+totals = "In all: 8:00:00 working, 8:00:00 unavailable, 8:00:00 unknown.\n"
+assert totals in timed("draft", "court", str(busy_day))
+assert len(timed("issue", "court").splitlines()) in (729, 730)  # Yesterday may not be due yet.
+assert totals in timed("show", "court", str(busy_day))
+
+settings["thresholds"][0]["seconds"] += 1
+pathlib.Path("court/court.json").write_text(json.dumps(settings))
+assert f"{busy_day}  may qualify\n" in timed("list", "court")
+timed("correct", "court", str(busy_day), "--by", "A. Clerk", "--reason", "It takes more than 8 hours")
+assert f"{busy_day}  undetermined (correction 1)\n" in timed("list", "court")
