@@ -21,7 +21,7 @@ pub data Check {
   number: Size,  // counts this probe's checks in the shift, so that a lost one is noticed
 }
 
-pub Check is Json
+pub Check is Json { is_saved = true }
 
 // The seconds from `start` up to but not including `end`, counted from 1970.
 pub data Span { start: Int, end: Int } where start <= end
