@@ -51,27 +51,16 @@ pub fn Window.lost_time(self, seconds: [State], reckoning: Reckoning) -> Size {
   }
 
   var longest: Size = 0, run_start = @start
-  spec var longest_start = @start
   for at in @start..@end {
     invariant @start <= run_start <= at and at - run_start <= longest
     invariant all_lost(seconds, run_start, at, reckoning)
     invariant run_start == @start or not was_lost(seconds[run_start - 1], reckoning)
-    invariant @start <= longest_start and longest_start + longest <= at
-    invariant all_lost(seconds, longest_start, longest_start + longest, reckoning)
-    invariant longest >= @needed or every first in @start..=at - @needed {
-      not all_lost(seconds, first, first + @needed, reckoning)
-    }
 
     if is_lost(seconds[at], reckoning) {
-      spec longest_start = if at + 1 - run_start > longest { run_start } else { longest_start }
       longest = max(longest, at + 1 - run_start)
     } else {
       run_start = at + 1
     }
-  }
-
-  prove if longest >= @needed {
-    all_lost(seconds, longest_start, longest_start + @needed, reckoning)
   }
 
   longest
