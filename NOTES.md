@@ -19,3 +19,23 @@
 4. A day is only said to qualify on confirmed outages, and is never ruled out on unknown time.
 5. An issued statement changes only through a numbered correction, and the earlier text is kept.
 6. A probe that is silent, broken or refused entry is never taken as evidence against the court.
+
+## Other rules
+- A second is working if it isn't unavailable and the required number of probes passed on both sides
+  of it. So the time around each change of state is unknown, and so is a failure that isn't repeated.
+- Probes agree on an outage even if they failed at different steps.
+- A check is dated by the witness's clock, to the second in which the probe was asked.
+- The built-in check fails on a 5xx, a timeout, a connection that fails, an expired certificate, a
+  response that it can't understand or a wrong receipt. Any other trouble is inconclusive.
+- A pause of the witness of up to three seconds can't be told from its ordinary waiting.
+- The witness trusts its clock. If that's set ahead, days are issued early, and need corrections.
+- Only one watch may use a folder. It needs a restart for new probes or a new schedule, but reads the
+  rest of court.json again before it issues a statement.
+- If a check can't be saved, or its line is damaged, that probe's time around it is unknown. The
+  watch logs it and goes on.
+- Every day from `first_day` gets a statement, even if the witness never ran. It's due `max_gap` +
+  `probe_timeout` + 60 seconds after the day ends.
+- A probe that has been taken out of court.json still counts for the days when it ran.
+- Where the clocks show a time twice, a threshold's hours are the wider reading. A time that they
+  skip means the moment of the jump.
+- A correction that would change nothing is refused, and so is one to a damaged statement.
