@@ -95,6 +95,8 @@ pub ClockTime is FromText {
 }
 
 pub fn Court.standard(self) -> Standard {
+  claim result.required_probes == @required_probes and result.max_gap == @timing.max_gap
+
   Standard { required_probes: @required_probes, max_gap: @timing.max_gap }
 }
 
@@ -129,6 +131,8 @@ pub fn Day.format(self, pattern: Str, second: Size) -> Text {
 
 // Where the clocks show a time twice, the window is the wider one.
 pub fn Day.window(self, threshold: Threshold) -> Window {
+  claim result.needed == threshold.seconds and result.is_continuous == threshold.continuous
+
   (start, _) = @seconds_until(threshold.from)
   (_, end) = @seconds_until(threshold.until)
   Window { start, end, needed: threshold.seconds, is_continuous: threshold.continuous }

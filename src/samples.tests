@@ -54,6 +54,11 @@ pub const court_json = """
   }
   """
 
+// Adds one of the optional settings, whose value is in JSON.
+pub fn court_json_with(setting: Str, value: Str) -> Text {
+  court_json.replace(`"holidays"`, "\"{setting}\": {value}, \"holidays\"")
+}
+
 pub fn example_court() -> Court { json.decode_strict<Court>(court_json) }
 
 pub fn moment_of(text: Str) -> Moment { time.parse(text) else panic("that's a time") }

@@ -17,6 +17,22 @@ table explanation(found: Finding) -> Str {
 
 // `checks` may include those of the days before and after.
 pub fn describe(settings: Court, date: Date, checks: [Check]) -> Text {
+  // The seconds are judged by the court's own numbers.
+  claim before timeline.states(_, standard, _) {
+    standard.required_probes == settings.required_probes
+      and standard.max_gap == settings.timing.max_gap
+  }
+
+  // The day is judged on those seconds, by each of the court's thresholds and by its calendar.
+  claim before finding.decide(judged, limits, is_open) {
+    (last timeline.states returned found_states and judged == found_states)
+      and is_open == settings.is_open(date)
+      and limits.size == settings.thresholds.size
+      and every i, threshold in settings.thresholds {
+        limits[i].needed == threshold.seconds and limits[i].is_continuous == threshold.continuous
+      }
+  }
+
   day = settings.day(date)
   found = Evidence.of(checks.filter(check => not settings.disregards(check.probe, date)))
   seconds = timeline.states(found, settings.standard(), day.span)

@@ -41,6 +41,50 @@ test "too few probes leave the day undetermined" {
   expect finding_in(friday(["east"])) == :undetermined
 }
 
+test "a court that requires three probes gets no outage from two" {
+  (strict, date) = (Court { ..example_court(), required_probes: 3 }, date_of("2027-02-26"))
+  of_two = describe(strict, date, friday_checks(["east", "west"]))
+  expect of_two.contains("In all: 0:00:00 working, 0:00:00 unavailable, 24:00:00 unknown.\n")
+  expect of_two.contains("Probes that have to agree: 3.\n")
+  expect finding_in(describe(strict, date, friday_checks(["east", "north", "west"])))
+    == :may_qualify
+}
+
+test "a court that requires one probe gets an outage from one" {
+  lenient = Court { ..example_court(), required_probes: 1 }
+  expect finding_in(describe(lenient, date_of("2027-02-26"), friday_checks(["east"])))
+    == :may_qualify
+}
+
+// Judges Friday by the checks of every so many minutes, at a court with this max_gap.
+fn thinned_friday(minutes: Int, max_gap: court.Seconds) -> Finding? {
+  settings = Court { ..example_court(), timing: court.Timing { max_gap } }
+  checks = friday_checks(["east", "west"])
+    .filter(check => check.number % minutes == 1)
+    .map(check => Check { ..check, number: check.number / minutes })
+  finding_in(describe(settings, date_of("2027-02-26"), checks))
+}
+
+test thinned_friday {
+  2, 119 => :undetermined
+  2, 120 => :may_qualify
+  5, 299 => :undetermined
+  5, 300 => :may_qualify
+}
+
+test "a day is ruled out only if its unknown time couldn't make up the difference" {
+  (needed, expected) = each(
+    (4200, Finding.may_qualify),
+    (4201, Finding.undetermined),
+    (4320, Finding.undetermined),
+    (4321, Finding.does_not_qualify),
+  )
+  threshold = Threshold { ..example_court().thresholds[0], seconds: needed }
+  settings = Court { ..example_court(), thresholds: [threshold] }
+  text = describe(settings, date_of("2027-02-26"), friday_checks(["east", "west"]))
+  expect finding_in(text) == expected
+}
+
 test "a probe that has since been retired still counts" {
   expect finding_in(friday(["east", "south"])) == :may_qualify
 }

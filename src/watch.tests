@@ -5,7 +5,7 @@ import server/scenarios {
   HostProcess, move_clock, power_loss, run_command, set_disk_fault, start_command, wait, write_file,
 }
 import ./main
-import ./samples { court_json }
+import ./samples { court_json, court_json_with }
 
 with scenarios
 
@@ -58,6 +58,29 @@ test "an outage is narrowed down by the faster checks" {
       "04:19:40 unknown",
     ]
     expect witness.stderr().count("failed at upload: 503\n") == 3
+  })
+}
+
+test "the watch keeps to the court's own timing" {
+  timing = `{"check_every": 30, "after_failure_every": 4, "stay_alert_for": 10, "probe_timeout": 5}`
+  with_witness(court_json_with("timing", timing), witness => {
+    wait(65s)
+    set_all(failing())
+    wait(30s)
+    set_all(passing())
+    wait(60s)
+    expect periods() == [
+      "04:00:01 working",
+      "04:00:50 unknown",
+      "04:01:11 unavailable",
+      "04:01:34 unknown",
+      "04:01:38 working",
+      "04:02:20 unknown",
+    ]
+
+    set_all(hanging())
+    wait(31s)
+    expect witness.stderr().count("didn't answer in time") == 3
   })
 }
 
