@@ -6,20 +6,26 @@ import server/scenarios {
   CommandResult, check_all_or_nothing, check_concurrent, read_file, remove_file, wait, run_command,
   write_file,
 }
-import ./samples { court_json, friday_checks }
+import ./evidence
+import ./samples { court_json, court_json_with, friday_checks, moment_of }
 
 with scenarios
 
-// Runs a scene in which the folder c has a record of Friday 2027-02-26, by two probes.
-fn with_record(scene: fn()) {
+// Runs a scene in which the folder c has these settings and checks.
+fn with_folder(settings: Str, checks: [evidence.Check], scene: fn()) {
   var logs = Map<Text, Text>()
-  for check in friday_checks(["east", "west"]) {
+  for check in checks {
     logs.get_or_insert("c/checks/{time.date(check.at)}.jsonl", "").add("{json.encode(check)}\n")
   }
 
-  var files: List<(Str, [u8])> = [("c/court.json", court_json.bytes)]
+  var files: List<(Str, [u8])> = [("c/court.json", settings.bytes)]
   for path, lines in logs { files.push((path, lines.bytes)) }
   scenarios.run(main, autostart: false, files: files, scene)
+}
+
+// Runs a scene in which the folder c has a record of Friday 2027-02-26, by two probes.
+fn with_record(scene: fn()) {
+  with_folder(court_json, friday_checks(["east", "west"]), scene)
 }
 
 fn edit_file(path: Str, written: Str, replacement: Str) {
@@ -46,6 +52,31 @@ test "a draft covers the court's day, from the files of two dates" {
     expect text.starts_with("DRAFT") and text.contains("Finding: may qualify\n")
     expect text.contains("In all: 21:48:00 working, 1:10:00 unavailable, 1:02:00 unknown.\n")
     expect output_of("draft c").contains("Day: Monday 2027-03-01")
+  })
+}
+
+// In UTC, the checks on either side of the day are in other files.
+test "the first and last seconds of a day are spoken for by checks as far away as max_gap allows" {
+  max_gap = each(180, 900)
+  (time_zone, offset) = each(("America/New_York", "-05:00"), ("UTC", "Z"))
+  first_second_ends = moment_of("2027-02-26T00:00:01{offset}")
+  last_second = moment_of("2027-02-26T23:59:59{offset}")
+  moments = [
+    first_second_ends - 1s * max_gap,
+    first_second_ends,
+    last_second,
+    last_second + 1s * max_gap,
+  ]
+  var checks = List<evidence.Check>()
+  for number, at in moments {
+    for probe in ["east", "west"] {
+      checks.push(evidence.Check { at, probe, outcome: :failed, shift: "s", number })
+    }
+  }
+
+  settings = court_json_with("timing", "\{\"max_gap\": {max_gap}}")
+  with_folder(settings.replace("America/New_York", time_zone), checks, () => {
+    expect output_of("draft c 2027-02-26").contains("0:00:02 unavailable, 23:59:58 unknown.\n")
   })
 }
 
@@ -106,6 +137,24 @@ test "a statement waits for the last check that could bear on its day" {
   })
 }
 
+test "it waits longer at a court whose checks may be further apart, or take longer" {
+  with_folder(court_json_with("timing", `{"max_gap": 900, "probe_timeout": 300}`), [], () => {
+    _ = output_of("issue c")
+    wait(20h + 1259s)
+    expect output_of("issue c") == ""
+    wait(1s)
+    expect output_of("issue c") == "issued 2027-03-01: undetermined\n"
+  })
+}
+
+test "a record that can't be read isn't taken for a day with no checks" {
+  with_one_day(() => {
+    write_file("c/checks/2027-02-28.jsonl/in-the-way", "")
+    expect run_command("issue c").exit_code == 3
+    expect output_of("list c") == ""
+  })
+}
+
 test "new settings don't change an issued statement" {
   with_record(() => {
     _ = output_of("issue c")
@@ -127,8 +176,7 @@ test "a statement that was edited by hand isn't shown, or issued again" {
 
 // Runs a scene in which only Sunday 2027-02-28 is due, and there are no checks.
 fn with_one_day(scene: fn()) {
-  settings = court_json.replace("2027-02-25", "2027-02-28")
-  scenarios.run(main, autostart: false, files: [("c/court.json", settings.bytes)], scene)
+  with_folder(court_json.replace("2027-02-25", "2027-02-28"), [], scene)
 }
 
 test "whatever fails, a statement is issued whole or not at all" {
