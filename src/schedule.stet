@@ -73,8 +73,17 @@ fn Schedule.is_due(self, probe: Size, second: Int) -> Bool {
 // Returns none unless it's time for this probe to check.
 pub fn Schedule.begin(edit self, probe: Size, now: Moment) -> Ticket? {
   require probe < @probes.size
+  claim @breaks == old @breaks + if was_away(old @last_pulse, now) { 1 } else { 0 }
+  claim @last_pulse == now
   claim if result is some(ticket) {
-    ticket.breaks == @breaks and not was_away(old @last_pulse, now)
+    ticket.breaks == @breaks
+      and not was_away(old @last_pulse, now)
+      and ticket.at.seconds() == now.seconds()
+  }
+
+  // No two of a probe's checks in a shift have the same number, so a lost one leaves a hole.
+  claim if result is some(ticket) {
+    ticket.number == (old @probes)[probe].checks + 1 and @probes[probe].checks == ticket.number
   }
 
   @pulse(now)
@@ -95,6 +104,11 @@ pub fn Schedule.finish(edit self, ticket: Ticket, probe: Str, given: Answer, now
     } else {
       given.outcome
     }
+
+  claim @breaks == old @breaks + if was_away(old @last_pulse, now) { 1 } else { 0 }
+  claim @last_pulse == now
+  claim result.at == ticket.at and result.number == ticket.number and result.probe == probe
+  claim result.shift == "{@run_name}-{ticket.breaks}"
 
   @pulse(now)
   Answer { outcome, step, note } = if ticket.breaks == @breaks {

@@ -1,9 +1,12 @@
 // These tests run `witness watch` with scripted probes. Each begins at 04:00 on Monday 2027-03-01,
 // by the court's clock.
 import exec { Script }
+import json
 import server/scenarios {
-  HostProcess, move_clock, power_loss, run_command, set_disk_fault, start_command, wait, write_file,
+  HostProcess, move_clock, power_loss, read_file, run_command, set_disk_fault, start_command, wait,
+  write_file,
 }
+import ./evidence { Check }
 import ./main
 import ./samples { court_json, court_json_with }
 
@@ -40,6 +43,11 @@ fn with_witness(settings: Str = court_json, scene: fn(HostProcess)) {
 fn periods() -> List<Text> {
   lines = run_command("draft c").stdout.lines().filter(line => line.contains(" EST  "))
   lines[1..].map(line => "{line[..8]} {line.words().last() else panic("it has a state")}")
+}
+
+fn recorded() -> List<Check> {
+  text = read_file("c/checks/2027-03-01.jsonl") else panic("there have been checks")
+  text.lines().map(line => json.decode<Check>(line))
 }
 
 test "an outage is narrowed down by the faster checks" {
@@ -126,6 +134,40 @@ test "the witness's downtime is unknown, however it was stopped" {
     wait(35s)
     expect periods()
       == ["04:00:01 unavailable", "04:01:00 unknown", "04:01:11 unavailable", "04:01:40 unknown"]
+  })
+}
+
+// The first run's only checks are numbered 1, and the second run's saved ones begin at 2. So
+// nothing but the runs' names keeps them from being joined across the downtime.
+test "downtime is unknown even if the next run's numbers happen to carry on from the last one's" {
+  with_witness(witness => {
+    set_all(failing())
+    wait(5s)
+    witness.signal(:kill)
+    wait(55s)
+    _ = start_watch()
+    wait(500ms)
+    set_disk_fault(:full)
+    wait(5s)
+    set_disk_fault(:ok)
+    wait(30s)
+    expect recorded().filter(check => check.probe == "east").map(check => check.number)
+      == [1, 2, 3, 4]
+    expect periods() == ["04:01:11 unavailable", "04:01:31 unknown"]
+  })
+}
+
+test "runs that begin at the same time by the clock still have their own names" {
+  with_witness(first => {
+    var witness = first
+    for _ in 0..5 {
+      wait(5s)
+      witness.signal(:kill)
+      move_clock(-5s)
+      witness = start_watch()
+    }
+
+    expect Set.of(recorded().map(check => check.shift)).size == 5
   })
 }
 
