@@ -30,21 +30,30 @@ spec fn all_lost(seconds: [State], start: Int, end: Int, reckoning: Reckoning) -
   every at in start..end { was_lost(seconds[at], reckoning) }
 }
 
-spec fn is_met(seconds: [State], window: Window, reckoning: Reckoning) -> Bool {
+// At least `length` seconds of the window were lost, and on end if it's a continuous one.
+spec fn has_lost(seconds: [State], window: Window, length: Int, reckoning: Reckoning) -> Bool {
   window.end <= seconds.size
     and if window.is_continuous {
-      any first in window.start..=window.end - window.needed {
-        all_lost(seconds, first, first + window.needed, reckoning)
+      any first in window.start..=window.end - length {
+        all_lost(seconds, first, first + length, reckoning)
       }
     } else {
-      seconds[window.start..window.end].count(state => was_lost(state, reckoning)) >= window.needed
+      seconds[window.start..window.end].count(state => was_lost(state, reckoning)) >= length
     }
+}
+
+spec fn is_met(seconds: [State], window: Window, reckoning: Reckoning) -> Bool {
+  has_lost(seconds, window, window.needed, reckoning)
 }
 
 // Returns the seconds that count toward the threshold: the longest stretch, or else the total.
 pub fn Window.lost_time(self, seconds: [State], reckoning: Reckoning) -> Size {
   require @end <= seconds.size
   claim (result >= @needed) == is_met(seconds, self, reckoning)
+
+  // A clerk quotes this figure, so it's exact: that much time was lost, and not a second more.
+  claim has_lost(seconds, self, result, reckoning)
+  claim not has_lost(seconds, self, result + 1, reckoning)
 
   if not @is_continuous {
     return seconds[@start..@end].count(state => is_lost(state, reckoning))
@@ -95,4 +104,21 @@ pub proof fn gaps_decide_nothing(known: [State], truth: [State], windows: [Windo
   claim if decide(known, windows, true) is not :undetermined {
     decide(truth, windows, true) == decide(known, windows, true)
   }
+
+  prove every window in windows { is_bounded(known, truth, window) } by {
+    truth_is_bounded(known, truth, window)
+  }
+}
+
+// What really happened lies between the two reckonings of what's known.
+spec fn is_bounded(known: [State], truth: [State], window: Window) -> Bool {
+  (if is_met(known, window, :confirmed) { is_met(truth, window, :confirmed) })
+    and (if is_met(truth, window, :confirmed) { is_met(truth, window, :at_worst) })
+    and (if is_met(truth, window, :at_worst) { is_met(known, window, :at_worst) })
+}
+
+proof fn truth_is_bounded(known: [State], truth: [State], window: Window) {
+  require truth.size == known.size
+  require every at in 0..known.size { known[at] is :unknown or truth[at] == known[at] }
+  claim is_bounded(known, truth, window)
 }
