@@ -29,9 +29,10 @@ pub data Span { start: Int, end: Int } where start <= end
 pub fn Span.size(self) -> Int { @end - @start }
 pub fn Span.contains(self, moment: Moment) -> Bool { @start <= moment.seconds() < @end }
 
-// Each probe's checks, in order of time. Where the clock was set back, two shifts cover the same
-// time. Their checks then alternate, so that they speak for nothing.
-pub type Evidence { pub readonly by_probe: Map<Text, List<Check>> }
+pub type Evidence {
+  pub readonly by_probe: Map<Text, List<Check>>,  // each probe's checks, in order of time
+  pub readonly by_shift: Map<Text, Span>,         // from each shift's first check through its last
+}
   claim every probe, history in @by_probe {
     every check in history { check.probe == probe }
   }
@@ -42,7 +43,27 @@ pub fn Evidence.of(checks: [Check]) -> Evidence {
     by_probe.get_or_insert(check.probe, []).push(check)
   }
 
-  Evidence { by_probe }
+  Evidence { by_probe, by_shift: shift_spans(checks) }
+}
+
+fn shift_spans(checks: [Check]) -> Map<Text, Span> {
+  claim every check in checks {
+    result.get(check.shift) is some(span) and span.start <= check.at.seconds() < span.end
+  }
+
+  claim every shift, span in result {
+    (any check in checks { check.shift == shift and check.at.seconds() == span.start })
+      and any check in checks { check.shift == shift and check.at.seconds() == span.end - 1 }
+  }
+
+  var spans = Map<Text, Span>()
+  for check in checks {
+    second = check.at.seconds()
+    edit span = spans.get_or_insert(check.shift, Span { start: second, end: second + 1 })
+    span = Span { start: min(span.start, second), end: max(span.end, second + 1) }
+  }
+
+  spans
 }
 
 // A probe saw an outcome at a second if it had that outcome both before and after. The two checks

@@ -31,7 +31,13 @@ test "checks are sorted into their probes' histories" {
   expect Evidence.of([a[1], b[0], a[0]]).by_probe == Map.of_pairs([("a", a), ("b", b)])
 }
 
-test "time that the clock went through twice isn't spoken for" {
+test "a shift runs from its first check to its last, by any probe and in any order" {
+  checks = checks_from("a", "..+.?|.x") + checks_from("b", ".?...|+")
+  expect Evidence.of(checks).by_shift
+    == Map.of_pairs([("0", Span { start: 1, end: 5 }), ("1", Span { start: 6, end: 8 })])
+}
+
+test "checks that alternate between two shifts aren't joined" {
   again = checks_from("a", "|+.+.+")
   evidence = Evidence.of(checks_from("a", "x.x.x.x") + again)
   for outcome in Outcome.all {

@@ -1,4 +1,4 @@
-import ./samples { date_of, example_court, friday_checks }
+import ./samples { date_of, example_court, friday_checks, moment_of }
 
 fn friday(probes: [Str]) -> Text {
   describe(example_court(), date_of("2027-02-26"), friday_checks(probes))
@@ -83,6 +83,29 @@ test "a day is ruled out only if its unknown time couldn't make up the differenc
   settings = Court { ..example_court(), thresholds: [threshold] }
   text = describe(settings, date_of("2027-02-26"), friday_checks(["east", "west"]))
   expect finding_in(text) == expected
+}
+
+test "fast failures and slow passes, with the clock set back between them, are no outage" {
+  noon = moment_of("2027-02-26T12:00:00-05:00")
+  var checks = List<Check>()
+  for probe in ["east", "west"] {
+    for number in 0..=60 {
+      checks.push(Check { at: noon + 10s * number, probe, outcome: :failed, shift: "a", number })
+    }
+
+    for number in 0..=10 {
+      checks.push(Check {
+        at: noon + 5s + 1m * number,
+        probe,
+        outcome: :passed,
+        shift: "b",
+        number,
+      })
+    }
+  }
+
+  expect describe(example_court(), date_of("2027-02-26"), checks)
+    .contains("In all: 0:00:00 working, 0:00:00 unavailable, 24:00:00 unknown.\n")
 }
 
 test "a probe that has since been retired still counts" {

@@ -12,8 +12,16 @@ pub spec fn witnesses(found: Evidence, outcome: Outcome, max_gap: Int, second: I
   found.by_probe.values().count(history => saw(history, outcome, max_gap, second))
 }
 
+pub spec fn shifts_at(found: Evidence, second: Int) -> Int {
+  found.by_shift.values().count(shift => shift.start <= second < shift.end)
+}
+
+// Two shifts cover the same second if the clock was set back. There's then no telling which of them
+// had the right time, and probes that seem to agree may have checked hours apart.
 pub spec fn state_at(found: Evidence, standard: Standard, second: Int) -> State {
-  if witnesses(found, :failed, standard.max_gap, second) >= standard.required_probes {
+  if shifts_at(found, second) > 1 {
+    :unknown
+  } else if witnesses(found, :failed, standard.max_gap, second) >= standard.required_probes {
     :unavailable
   } else if witnesses(found, :passed, standard.max_gap, second) >= standard.required_probes {
     :working
@@ -55,6 +63,22 @@ fn count_witnesses(found: Evidence, outcome: Outcome, max_gap: Int, span: Span) 
   counts
 }
 
+// Counts, for each second of the span, the shifts that cover it.
+fn count_shifts(found: Evidence, span: Span) -> List<Int> {
+  claim result.size == span.end - span.start
+  claim every at in 0..result.size { result[at] == shifts_at(found, span.start + at) }
+
+  var counts = List.filled(span.size(), 0)
+  shifts = found.by_shift.values()
+  for shift in shifts {
+    for second in max(shift.start, span.start)..min(shift.end, span.end) {
+      counts[second - span.start] += 1
+    }
+  }
+
+  counts
+}
+
 // Returns the state of each second of the span.
 pub fn states(found: Evidence, standard: Standard, span: Span) -> List<State> {
   claim result.size == span.end - span.start
@@ -62,10 +86,12 @@ pub fn states(found: Evidence, standard: Standard, span: Span) -> List<State> {
 
   failing = count_witnesses(found, :failed, standard.max_gap, span)
   passing = count_witnesses(found, :passed, standard.max_gap, span)
-  List.filled_by(span.size(), at => standard.state(failing[at], passing[at]))
+  shifts = count_shifts(found, span)
+  List.filled_by(span.size(), at => standard.state(shifts[at], failing[at], passing[at]))
 }
 
-fn Standard.state(self, failing: Int, passing: Int) -> State {
+fn Standard.state(self, shifts: Int, failing: Int, passing: Int) -> State {
+  if shifts > 1 { return :unknown }
   if failing >= @required_probes { return :unavailable }
   if passing >= @required_probes { :working } else { :unknown }
 }

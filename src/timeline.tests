@@ -30,6 +30,21 @@ test "a restart in the middle of an outage is unknown" {
   expect combined(2, ["xxx|xxx", "xxx|xxx"]) == states_from("xx..xx.")
 }
 
+// Two probes have the first picture, and after the clock is set back, these have the second.
+fn gone_through_twice(first: Str, again: Str, later_probes: Str) -> List<State> {
+  checks = checks_from("a", first)
+    + checks_from("b", first)
+    + later_probes.words().list().flat_map(probe => checks_from(probe, again))
+  span = Span { start: 0, end: first.size }
+  states(Evidence.of(checks), Standard { required_probes: 2, max_gap: 4 }, span)
+}
+
+test "time that the clock went through twice is unknown, whatever was seen either time" {
+  (first, expected) = each(("xxxxxxxxx", "xx.....x."), ("+++++++++", "++.....+."))
+  again = each("|.+...+..", "|.x...x..", "|.?...?..", "|.+++++..")
+  expect gone_through_twice(first, again, each("a b", "c d", "c")) == states_from(expected)
+}
+
 test "a day with no checks is one unknown period" {
   expect periods(combined(1, ["....."])) == [Period { state: :unknown, start: 0, end: 5 }]
 }

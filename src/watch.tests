@@ -182,6 +182,18 @@ test "time that the witness slept through is unknown" {
   })
 }
 
+test "time that the witness went through twice is unknown" {
+  with_witness(_ => {
+    set_all(failing())
+    wait(5m + 5s)
+    move_clock(-3m)
+    set_all(passing())
+    wait(6m)
+    expect periods()
+      == ["04:00:01 unavailable", "04:02:00 unknown", "04:05:20 working", "04:07:40 unknown"]
+  })
+}
+
 test "time whose checks couldn't be saved is unknown, and the watch goes on" {
   with_witness(witness => {
     set_all(failing())
