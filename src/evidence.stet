@@ -38,12 +38,27 @@ pub type Evidence {
   }
 
 pub fn Evidence.of(checks: [Check]) -> Evidence {
-  var by_probe = Map<Text, List<Check>>()
-  for check in checks.sorted_by(each => each.at) {
-    by_probe.get_or_insert(check.probe, []).push(check)
+  // No check is made up, repeated or left out.
+  claim every check in checks { result.by_probe.has(check.probe) }
+  claim every _, history in result.by_probe {
+    every check in history { checks.has(check) }
   }
 
+  claim every probe, history in result.by_probe {
+    identical(history, in_order(checks).filter(check => check.probe == probe))
+  }
+
+  claim identical(result.by_shift, shift_spans(checks))
+
+  by_probe = in_order(checks).group_by(check => check.probe)
   Evidence { by_probe, by_shift: shift_spans(checks) }
+}
+
+fn in_order(checks: [Check]) -> List<Check> {
+  claim is_permutation(result, checks)
+  claim every i in 1..result.size { result[i - 1].at <= result[i].at }
+
+  checks.sorted_by(check => check.at)
 }
 
 fn shift_spans(checks: [Check]) -> Map<Text, Span> {

@@ -30,19 +30,77 @@ pub spec fn state_at(found: Evidence, standard: Standard, second: Int) -> State 
   }
 }
 
-// Some shift of the witness made a check at or before this second, and another after it.
-spec fn was_on_duty(found: Evidence, second: Int) -> Bool {
-  any history in found.by_probe.values() {
-    any i in 1..history.size {
-      history[i - 1].shift == history[i].shift
-        and history[i - 1].at.seconds() <= second < history[i].at.seconds()
+// The next three rules are about the checks as they were recorded, in any order.
+
+// This shift of the witness made a check at or before the second, and another after it.
+spec fn was_on_duty(checks: [Check], shift: Str, second: Int) -> Bool {
+  (any earlier in checks { earlier.shift == shift and earlier.at.seconds() <= second })
+    and any later in checks { later.shift == shift and second < later.at.seconds() }
+}
+
+// The witness's own downtime is always unknown.
+pub proof fn downtime_is_unknown(checks: [Check], standard: Standard, second: Int) {
+  require every check in checks { not was_on_duty(checks, check.shift, second) }
+  claim state_at(Evidence.of(checks), standard, second) is :unknown
+}
+
+// So is time that the clock went through twice.
+pub proof fn repeated_time_is_unknown(
+  checks: [Check],
+  standard: Standard,
+  second: Int,
+  one: Text,
+  other: Text,
+) {
+  require one != other, was_on_duty(checks, one, second), was_on_duty(checks, other, second)
+  claim state_at(Evidence.of(checks), standard, second) is :unknown
+
+  two_shifts_are_counted(Evidence.of(checks), second, one, other)
+}
+
+proof fn two_shifts_are_counted(found: Evidence, second: Int, one: Text, other: Text) {
+  require one != other
+  require found.by_shift.get(one) is some(a) and a.start <= second < a.end
+  require found.by_shift.get(other) is some(b) and b.start <= second < b.end
+  claim shifts_at(found, second) > 1
+}
+
+// This probe failed at or before the second, and again after it, within max_gap.
+spec fn failed_around(checks: [Check], probe: Str, max_gap: Int, second: Int) -> Bool {
+  any earlier in checks {
+    any later in checks {
+      earlier.probe == probe
+        and earlier.outcome is :failed
+        and later.probe == probe
+        and later.outcome is :failed
+        and earlier.at.seconds() <= second < later.at.seconds() <= earlier.at.seconds() + max_gap
     }
   }
 }
 
-// The witness's own downtime is always unknown.
-pub proof fn downtime_is_unknown(found: Evidence, standard: Standard, second: Int) {
-  claim if not was_on_duty(found, second) { state_at(found, standard, second) is :unknown }
+// No second is called unavailable unless the required number of different probes agree.
+pub proof fn outage_needs_agreement(checks: [Check], standard: Standard, second: Int) {
+  spec found = Evidence.of(checks)
+  spec probes = found.by_probe.keys()
+  claim if state_at(found, standard, second) is :unavailable {
+    probes.count(probe => failed_around(checks, probe, standard.max_gap, second))
+      >= standard.required_probes
+  }
+
+  witnesses_are_recorded(checks, found, standard.max_gap, second)
+}
+
+proof fn witnesses_are_recorded(checks: [Check], found: Evidence, max_gap: Int, second: Int) {
+  require every _, history in found.by_probe {
+    every check in history { checks.has(check) }
+  }
+
+  claim witnesses(found, :failed, max_gap, second)
+    <= found.by_probe.keys().count(probe => failed_around(checks, probe, max_gap, second))
+
+  prove every probe, history in found.by_probe {
+    if saw(history, :failed, max_gap, second) { failed_around(checks, probe, max_gap, second) }
+  }
 }
 
 // Counts, for each second of the span, the probes that saw the outcome.
