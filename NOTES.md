@@ -41,3 +41,7 @@
 - Where the clocks show a time twice, a threshold's hours are the wider reading. A time that they
   skip means the moment of the jump.
 - A correction that would change nothing is refused, and so is one to a damaged statement.
+- A day whose statement or correction is lost is damaged until the file is put back. It's never issued
+  again, and its earlier text doesn't come back into force.
+- A statement is issued once it's in statements/. If a crash or an older release left it with no copy,
+  the next `issue` or `correct` makes one, as a watch does each minute.

@@ -7,4 +7,5 @@ limits src/main.stet
   may run $--via *
   only src/probe may use programs
   only src/filing may use network
+  only src/archive may use io.save_new
   only src/record may use io.append_lines

@@ -1,4 +1,7 @@
 // The issued statements and their corrections, each in a file that's written once and never again.
+//
+// Each is saved in statements/ and then in copies/. Without the copy, a day whose latest file was
+// lost would look as if that text had never been issued.
 import io
 import time { Date }
 import ./edition { Edition }
@@ -6,8 +9,9 @@ import ./edition { Edition }
 // A statement's file is missing, or isn't as it was issued.
 pub data Damaged { file: Text }
 
-// `latest` has the number of each day's latest edition, as of when the archive was opened.
-pub type Archive { folder: Path, latest: Map<Date, Size> }
+// `latest` has the number of each day's latest edition in either folder, as of when the archive was
+// opened. `uncopied` has the days on which some edition had no copy.
+pub type Archive { folder: Path, latest: Map<Date, Size>, uncopied: Set<Date> }
 
 fn file_name(date: Date, number: Size) -> Text {
   if number == 0 { "{date}.txt" } else { "{date}.correction-{number}.txt" }
@@ -19,31 +23,49 @@ fn parse_file_name(name: Str) -> (Date, Size)? {
   (try Date.parse(day), number)
 }
 
-pub fn Archive.open(court_folder: Path) -> Archive {
-  folder: Path = "{court_folder}/statements"
+fn editions_in(folder: Path) -> List<(Date, Size)> {
   names = io.list_names(folder) catch io.Error { reason: :missing, .. } { [] }
 
-  // A run that was killed may have left a statement that a power cut could still take back.
+  // A run that was killed may have left a file that a power cut could still take back.
   if not names.is_empty() { io.sync(folder) }
 
+  names.filter_map(name => parse_file_name(name))
+}
+
+pub fn Archive.open(folder: Path) -> Archive {
+  saved = editions_in("{folder}/statements")
+  copied = editions_in("{folder}/copies")
   var latest = Map<Date, Size>()
-  for (date, number) in names.filter_map(name => parse_file_name(name)) {
+  for (date, number) in saved + copied {
     edit highest = latest.get_or_insert(date, 0)
     highest = max(highest, number)
   }
 
-  Archive { folder, latest }
+  uncopied = Set.of(saved).difference(Set.of(copied)).map(((date, _)) => date)
+  Archive { folder, latest, uncopied: Set.of(uncopied) }
 }
 
 // Holds off other runs that would add an edition, until the result is dropped.
-pub fn lock(court_folder: Path) -> io.Lock {
-  io.make_folders("{court_folder}/statements")
-  io.lock("{court_folder}/statements/")
+pub fn lock(folder: Path) -> io.Lock {
+  io.make_folders("{folder}/statements")
+  io.make_folders("{folder}/copies")
+  io.lock("{folder}/statements/")
 }
 
 pub fn Archive.dates(self) -> List<Date> { @latest.keys().sorted() }
 
 pub fn Archive.has(self, date: Date) -> Bool { @latest.has(date) }
+
+fn read_if_there(path: Path) -> List<u8>? {
+  io.read(path) catch io.Error { reason: :missing, .. } { return none }
+}
+
+fn edition_after(earlier: [Edition], date: Date, contents: [u8]) -> Edition? {
+  match earlier.last() {
+    some(previous) => previous.read_correction(contents)
+    none => Edition.read_original(contents, date)
+  }
+}
 
 // Returns the day's editions from the original on, which is none of them if it has no statement.
 pub fn Archive.editions(self, date: Date) -> List<Edition> {
@@ -51,21 +73,33 @@ pub fn Archive.editions(self, date: Date) -> List<Edition> {
   var editions = List<Edition>()
   for number in 0..=last {
     file = file_name(date, number)
-    contents = io.read("{@folder}/{file}") catch io.Error { reason: :missing, .. } {
-      fail Damaged { file }
+    contents = read_if_there("{@folder}/statements/{file}") else fail Damaged { file }
+    found = edition_after(editions, date, contents) else fail Damaged { file }
+    if read_if_there("{@folder}/copies/{file}") is some(copied) and copied != contents {
+      is_copy_sound = edition_after(editions, date, copied) is not none
+      fail Damaged { file: if is_copy_sound { file } else { "copies/{file}" } }
     }
 
-    found = match editions.last() {
-      some(previous) => previous.read_correction(contents)
-      none => Edition.read_original(contents, date)
-    }
-
-    editions.push(found else fail Damaged { file })
+    editions.push(found)
   }
 
   editions
 }
 
 pub fn Archive.add(self, issued: Edition) {
-  io.save_new("{@folder}/{file_name(issued.date, issued.number)}", issued.text)
+  file = file_name(issued.date, issued.number)
+  io.save_new("{@folder}/statements/{file}", issued.text)
+  io.save_new("{@folder}/copies/{file}", issued.text)
+}
+
+// Makes the copies that are missing, as after a crash between the two saves. A damaged day is left
+// for `list` and `show` to report, since a copy would vouch for it.
+pub fn Archive.complete_copies(self) {
+  for date in @uncopied {
+    editions = @editions(date) catch Damaged(_) { continue }
+    for each in editions {
+      path: Path = "{@folder}/copies/{file_name(date, each.number)}"
+      if not io.exists(path) { io.save_new(path, each.text) }
+    }
+  }
 }

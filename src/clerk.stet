@@ -81,6 +81,8 @@ pub fn issue_due<E>(folder: Path, report: fn(Str) fails E) {
     statements.add(original)
     report("issued {date}: {original.finding().words}")
   }
+
+  statements.complete_copies()
 }
 
 // Returns the edition with this number, or else the one that's in force.
@@ -118,6 +120,7 @@ pub fn correct(folder: Path, date: Date, grounds: Grounds) -> Text {
   settings = read_court(folder)
   _lock = archive.lock(folder)
   statements = Archive.open(folder)
+  statements.complete_copies()
   editions = statements.editions(date)
   latest = editions.last() else fail Refusal.not_issued(date)
   description = describe_day(folder, settings, date)

@@ -6,8 +6,9 @@ import server/scenarios {
   CommandResult, check_all_or_nothing, check_concurrent, read_file, remove_file, wait, run_command,
   write_file,
 }
+import ./edition { Edition }
 import ./evidence
-import ./samples { court_json, court_json_with, friday_checks, moment_of }
+import ./samples { court_json, court_json_with, date_of, friday_checks, moment_of }
 
 with scenarios
 
@@ -28,8 +29,10 @@ fn with_record(scene: fn()) {
   with_folder(court_json, friday_checks(["east", "west"]), scene)
 }
 
+fn text_of(path: Str) -> Text { read_file(path) else panic("the file is there") }
+
 fn edit_file(path: Str, written: Str, replacement: Str) {
-  text = read_file(path) else panic("the file is there")
+  text = text_of(path)
   expect text.contains(written)
   write_file(path, text.replace(written, replacement))
 }
@@ -254,6 +257,89 @@ test "of two clerks who make the same correction at once, only one does" {
   with_correction_needed(() => {
     other = "correct c 2027-02-28 --by C --reason D"
     check_concurrent(correct_sunday, other, reads: ["show c 2027-02-28"])
+  })
+}
+
+// ## Lost files
+
+const sunday = "2027-02-28.txt"
+const sunday_corrected = "2027-02-28.correction-1.txt"
+
+// No command may take an earlier text for the one in force, or issue another in the file's place.
+fn expect_damage_to(file: Str) {
+  damaged = CommandResult { exit_code: 4, stderr: "witness: {file} isn't as it was issued\n" }
+  expect output_of("issue c") == ""
+  expect run_command(correct_sunday) == damaged
+  expect run_command("show c 2027-02-28") == damaged
+  expect run_command("list c") == CommandResult { ..damaged, stdout: "2027-02-28  DAMAGED\n" }
+}
+
+test "the loss of a day's latest text is noticed, and its copy brings it back" {
+  file = each(sunday, sunday_corrected)
+  with_correction_needed(() => {
+    if file == sunday_corrected { _ = output_of(correct_sunday) }
+    issued = output_of("show c 2027-02-28")
+    remove_file("c/statements/{file}")
+    expect_damage_to(file)
+    expect read_file("c/statements/{file}") is none
+
+    write_file("c/statements/{file}", text_of("c/copies/{file}"))
+    expect output_of("show c 2027-02-28") == issued
+  })
+}
+
+test "so is the loss of the whole folder of statements" {
+  with_correction_needed(() => {
+    _ = output_of(correct_sunday)
+    for file in [sunday, sunday_corrected] { remove_file("c/statements/{file}") }
+    remove_file("c/statements")
+    expect run_command("list c").exit_code == 4
+    expect_damage_to(sunday)
+  })
+}
+
+test "so is another text in a statement's place, even with a good digest" {
+  with_correction_needed(() => {
+    other = Edition.original(date_of("2027-02-28"), Clock.now(), "Finding: may qualify\n")
+    write_file("c/statements/{sunday}", other.text)
+    expect_damage_to(sunday)
+  })
+}
+
+test "a damaged copy is named, and is made again once it's removed" {
+  with_one_day(() => {
+    _ = output_of("issue c")
+    edit_file("c/copies/{sunday}", "court closed", "may qualify")
+    expect_damage_to("copies/{sunday}")
+
+    remove_file("c/copies/{sunday}")
+    expect output_of("issue c") == ""
+    expect read_file("c/copies/{sunday}") == output_of("show c 2027-02-28")
+  })
+}
+
+test "statements that have no copies still count, and get them from the next issue or correct" {
+  (command, exit_code) = each(("issue c", 0), (correct_sunday, 1))
+  with_correction_needed(() => {
+    corrected = output_of(correct_sunday)
+    for file in [sunday, sunday_corrected] { remove_file("c/copies/{file}") }
+    remove_file("c/copies")
+    expect output_of("show c 2027-02-28") == corrected
+
+    expect run_command(command).exit_code == exit_code
+    for file in [sunday, sunday_corrected] {
+      expect read_file("c/copies/{file}") == text_of("c/statements/{file}")
+    }
+  })
+}
+
+test "a damaged statement isn't copied" {
+  with_one_day(() => {
+    _ = output_of("issue c")
+    remove_file("c/copies/{sunday}")
+    edit_file("c/statements/{sunday}", "court closed", "may qualify")
+    expect_damage_to(sunday)
+    expect read_file("c/copies/{sunday}") is none
   })
 }
 
