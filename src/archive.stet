@@ -9,8 +9,8 @@ import ./edition { Edition }
 // A statement's file is missing, or isn't as it was issued.
 pub data Damaged { file: Text }
 
-// `latest` has the number of each day's latest edition in either folder, as of when the archive was
-// opened. `uncopied` has the days on which some edition had no copy.
+// `latest` has the number of each day's latest edition in either folder. `uncopied` has the days on
+// which some edition had no copy when the archive was opened.
 pub type Archive { folder: Path, latest: Map<Date, Size>, uncopied: Set<Date> }
 
 fn file_name(date: Date, number: Size) -> Text {
@@ -35,14 +35,20 @@ fn editions_in(folder: Path) -> List<(Date, Size)> {
 pub fn Archive.open(folder: Path) -> Archive {
   saved = editions_in("{folder}/statements")
   copied = editions_in("{folder}/copies")
+  uncopied = Set.of(saved).difference(Set.of(copied)).map(((date, _)) => date)
+  Archive { folder, latest: latest_of(saved + copied), uncopied: Set.of(uncopied) }
+}
+
+fn latest_of(found: [(Date, Size)]) -> Map<Date, Size> {
+  claim every each in found { result.get(each.0) is some(highest) and highest >= each.1 }
+
   var latest = Map<Date, Size>()
-  for (date, number) in saved + copied {
+  for (date, number) in found {
     edit highest = latest.get_or_insert(date, 0)
     highest = max(highest, number)
   }
 
-  uncopied = Set.of(saved).difference(Set.of(copied)).map(((date, _)) => date)
-  Archive { folder, latest, uncopied: Set.of(uncopied) }
+  latest
 }
 
 // Holds off other runs that would add an edition, until the result is dropped.
@@ -55,6 +61,10 @@ pub fn lock(folder: Path) -> io.Lock {
 pub fn Archive.dates(self) -> List<Date> { @latest.keys().sorted() }
 
 pub fn Archive.has(self, date: Date) -> Bool { @latest.has(date) }
+
+pub spec fn Archive.next_number(self, date: Date) -> Int {
+  if @latest.get(date) is some(last) { last + 1 } else { 0 }
+}
 
 fn read_if_there(path: Path) -> List<u8>? {
   io.read(path) catch io.Error { reason: :missing, .. } { return none }
@@ -69,6 +79,12 @@ fn edition_after(earlier: [Edition], date: Date, contents: [u8]) -> Edition? {
 
 // Returns the day's editions from the original on, which is none of them if it has no statement.
 pub fn Archive.editions(self, date: Date) -> List<Edition> {
+  // None is left out, so an earlier text can't pass for the one in force.
+  claim if succeeds {
+    result.size == @next_number(date)
+      and every number, each in result { each.date == date and each.number == number }
+  }
+
   last = @latest.get(date) else return []
   var editions = List<Edition>()
   for number in 0..=last {
@@ -86,9 +102,13 @@ pub fn Archive.editions(self, date: Date) -> List<Edition> {
   editions
 }
 
-pub fn Archive.add(self, issued: Edition) {
+// A day gets one original, and after that only corrections, with no number skipped or used again.
+pub fn Archive.add(edit self, issued: Edition) {
+  proved require issued.number == @next_number(issued.date)
+
   file = file_name(issued.date, issued.number)
   io.save_new("{@folder}/statements/{file}", issued.text)
+  @latest[issued.date] = issued.number
   io.save_new("{@folder}/copies/{file}", issued.text)
 }
 

@@ -74,7 +74,7 @@ fn is_settled(settings: Court, date: Date, now: Moment) -> Bool {
 pub fn issue_due<E>(folder: Path, report: fn(Str) fails E) {
   settings = read_court(folder)
   _lock = archive.lock(folder)
-  statements = Archive.open(folder)
+  var statements = Archive.open(folder)
   for date in settings.first_day.through(settings.date_at(Clock.now())) {
     if statements.has(date) or not is_settled(settings, date, Clock.now()) { continue }
     original = Edition.original(date, Clock.now(), describe_day(folder, settings, date))
@@ -119,7 +119,7 @@ pub fn list<E>(folder: Path, report: fn(Str) fails E) {
 pub fn correct(folder: Path, date: Date, grounds: Grounds) -> Text {
   settings = read_court(folder)
   _lock = archive.lock(folder)
-  statements = Archive.open(folder)
+  var statements = Archive.open(folder)
   statements.complete_copies()
   editions = statements.editions(date)
   latest = editions.last() else fail Refusal.not_issued(date)

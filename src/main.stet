@@ -28,6 +28,9 @@ claim never uses files except [
   exec.run,
 ]
 
+// Only a clerk's `correct` makes a correction. The watch never does.
+claim never uses edition.Edition.corrected except [clerk.correct]
+
 // Records when a court's filing system was down. FOLDER has court.json, and all that's saved.
 type Command =
   | watch(folder: cli.File, Watch)            // run the probes and issue statements, until stopped
