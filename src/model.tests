@@ -1,0 +1,155 @@
+// Compares what a statement prints with a plain model, for generated courts and records. The model
+// is written from the spec and NOTES.md, and must share no code with the witness.
+import random
+import ./court { ClockTime, Court, Threshold, Timing }
+import ./evidence { Check, Outcome }
+import ./samples { date_of, example_court, moment_of }
+import ./statement
+
+// The probes check on the minute. Minute 0 is 23:40 on Friday, and the record goes on past
+// midnight.
+const first_minute = 23 * 60 + 40
+const midnight = 20
+const recorded_minutes = 24
+
+// What became of one probe's turn in one minute.
+type Turn = skipped | lost | saved(Outcome)
+
+data Minute { shift: Int, turns: List<Turn> }
+
+// The court goes up and down, and the probes mostly notice.
+fn draw_minutes(edit rng: random.Rng) -> List<Minute> {
+  var minutes = List<Minute>(), shift = 0, is_down = rng.below(2) == 0
+  for _ in 0..recorded_minutes {
+    if rng.below(12) == 0 { shift += 1 }
+    if rng.below(6) == 0 { is_down = not is_down }
+    var turns = List<Turn>()
+    for _ in 0..3 {
+      turns.push(match rng.below(16) {
+        0..=3 => :skipped
+        4 => :lost
+        5 => :saved(:inconclusive)
+        6 => :saved(if is_down { :passed } else { :failed })
+        else => :saved(if is_down { :failed } else { :passed })
+      })
+    }
+
+    minutes.push(Minute { shift, turns })
+  }
+
+  minutes
+}
+
+fn draw_threshold(edit rng: random.Rng) -> Threshold {
+  Threshold {
+    from: ClockTime { minutes: first_minute + rng.below(8) },
+    until: ClockTime { minutes: first_minute + midnight - rng.below(3) },
+    seconds: 60 * (1 + rng.below(10)) + rng.below(2),
+    continuous: rng.below(2) == 0,
+  }
+}
+
+fn checks_of(minutes: [Minute]) -> List<Check> {
+  var checks = List<Check>()
+  for index, minute in minutes {
+    at = moment_of("2027-02-26T23:40:00-05:00") + 1m * index
+    for probe, turn in minute.turns {
+      :saved(outcome) = turn else continue
+      number = minutes[..index].count(each => each.turns[probe] is not :skipped)
+      checks.push(Check { at, probe: "p{probe}", outcome, shift: "{minute.shift}", number })
+    }
+  }
+
+  checks
+}
+
+fn speaks(minutes: [Minute], probe: Int, outcome: Outcome, max_gap: Int, now: Int) -> Bool {
+  taken = List
+    .filled_by(minutes.size, index => index)
+    .filter(index => minutes[index].turns[probe] is not :skipped)
+  earlier = taken.last_where(index => index <= now) else return false
+  later = taken.first_where(index => index > now) else return false
+  minutes[earlier].turns[probe] == :saved(outcome)
+    and minutes[later].turns[probe] == :saved(outcome)
+    and minutes[earlier].shift == minutes[later].shift
+    and (later - earlier) * 60 <= max_gap
+}
+
+fn state_of(minutes: [Minute], settings: Court, now: Int) -> Text {
+  for (outcome, state) in [(Outcome.failed, "unavailable"), (Outcome.passed, "working")] {
+    agreeing =
+      [0, 1, 2].count(probe => speaks(minutes, probe, outcome, settings.timing.max_gap, now))
+    if agreeing >= settings.required_probes { return state }
+  }
+
+  "unknown"
+}
+
+// Returns the seconds that count toward the threshold, if the states in `lost` count.
+fn figure(day: [Text], threshold: Threshold, lost: [Str]) -> Int {
+  stretches = day[threshold.from.minutes..threshold.until.minutes]
+    .map(state => if lost.has(state) { "x" } else { " " })
+    .join("")
+    .words()
+    .map(stretch => 60 * stretch.size)
+  if threshold.continuous { stretches.max() else 0 } else { stretches.sum() }
+}
+
+fn seconds_in(printed: Str) -> Int {
+  [hours, minutes, seconds] =
+    printed.split(':').map(part => part.to_int() else panic("a number")) else panic("it's H:MM:SS")
+  (hours * 60 + minutes) * 60 + seconds
+}
+
+// Reads the state of each minute from the periods, which have to follow on from each other.
+fn printed_day(text: Str) -> List<Text> {
+  var day = List<Text>()
+  for line in text.lines().filter(line => line.contains(" EST  ")) {
+    [from, _, until, .., length, state] = line.words().list() else panic("it's a period")
+    expect seconds_in(from) == 60 * day.size and seconds_in(length) % 60 == 0
+    day.grow_by(seconds_in(length) / 60, state)
+    expect 60 * day.size == if until == "end" { 86_400 } else { seconds_in(until) }
+  }
+
+  day
+}
+
+// Reads each threshold's Needs, Confirmed and With unknown.
+fn printed_figures(text: Str) -> List<List<Int>> {
+  text.lines()
+    .filter(line => line.get(2) == ':' and line.contains(" to "))
+    .map(line => line.words().list().last_items(3).map(each => seconds_in(each)))
+}
+
+test "a statement's periods, figures and finding agree with a plain model" (seed: u64) {
+  var rng = random.new(seed)
+  minutes = draw_minutes(edit rng)
+  settings = Court {
+    ..example_court(),
+    required_probes: 1 + rng.below(3),
+    timing: Timing { max_gap: 120 + 60 * rng.below(3) - rng.below(2) },
+    thresholds: [draw_threshold(edit rng), draw_threshold(edit rng)],
+  }
+
+  var checks = checks_of(minutes)
+  rng.shuffle(edit checks)
+  text = statement.describe(settings, date_of("2027-02-26"), checks)
+
+  day = List.filled_by(24 * 60, minute => state_of(minutes, settings, minute - first_minute))
+  expect printed_day(text) == day
+
+  figures: List<List<Int>> = settings.thresholds.map(threshold => [
+    threshold.seconds,
+    figure(day, threshold, ["unavailable"]),
+    figure(day, threshold, ["unavailable", "unknown"]),
+  ])
+  expect printed_figures(text) == figures
+
+  if figures.any(row => row[1] >= row[0]) {
+    expect text.contains("Finding: may qualify\nConfirmed outages met a threshold")
+  } else if figures.any(row => row[2] >= row[0]) {
+    expect text.contains("Finding: undetermined\nNo threshold was confirmed")
+  } else {
+    expect text.contains("Finding: does not qualify\nNo threshold was met")
+  }
+}
