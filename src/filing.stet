@@ -106,6 +106,8 @@ fn read_body<T: Json + Owned>(step: Step, response: web.Response) -> T {
 // 429 doesn't, since all the probes would agree on it if their own password had expired.
 fn blame(sent: SendResult) -> Outcome {
   claim if sent.status() is some(status) and 300 <= status < 500 { result is :inconclusive }
+  claim if sent is :response(response) and response.status >= 500 { result is :failed }
+  claim if sent is :timed_out { result is :failed }
 
   is_outage = match sent {
     :response(response) => response.status >= 500

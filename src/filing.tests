@@ -20,6 +20,8 @@ FakeCourt is Peers {
       return FakeResponse { body: `{"token": "t1"}` }
     }
 
+    if request.route is [_, "login"] { return FakeResponse { body: "<h1>Please sign in</h1>" } }
+
     expect not request.body.contains("placeholder")
     expect request.header("authorization") == "Bearer t1"
     if request.route is ["POST", "filings"] {
@@ -104,7 +106,26 @@ test "a probe that's turned away, or isn't set up, doesn't blame the court" {
   })
 }
 
+// If the redirect were followed, the page that it leads to would count as a failure.
+test "nor does one that's refused at any step, or sent to a page for signing in" {
+  (step, status) = (each(Step.all), each(302, 303, 307, 401, 403))
+  headers: List<(Text, Text)> = [("location", "/login")]
+  with_court(() => {
+    set_peer_behavior("court", Behavior { path: path_of(step), response: :status(status), headers })
+    expect checked() == (:inconclusive, step)
+  })
+}
+
 test blame {
+  :not_sent(:denied)                               => :inconclusive
+  :not_sent(:needs_client_certificate)             => :inconclusive
+  :not_sent(:timed_out)                            => :failed
+  :not_sent(:peer_closed)                          => :failed
+  :invalid("bad header")                           => :inconclusive
+  :truncated(200, :ended_early)                    => :failed
+  :truncated(401, :ended_early)                    => :inconclusive
+  :too_large(200, :body)                           => :inconclusive
+  :too_large(503, :body)                           => :failed
   :not_sent(:untrusted(:expired_or_not_yet_valid)) => :failed
   :not_sent(:untrusted(:chain))                    => :inconclusive
   :not_sent(:too_many)                             => :inconclusive

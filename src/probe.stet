@@ -9,6 +9,12 @@ const max_output_bytes = 1 << 16
 const max_note_bytes = 200
 
 pub fn ask(via: cli.Setting, name: Str, timeout: Duration) -> Answer {
+  claim if result.outcome is not :inconclusive {
+    last answer_in(ran) returned given
+      and ran.status is :exited(0)
+      and given.outcome == result.outcome
+  }
+
   // A process that's left behind, such as ssh's shared connection, may keep the streams open.
   stop = exec.StopOptions { read_after: 1s }
   command: Command = "{via.setting()} {exec.any_argument(name)}"
@@ -29,6 +35,9 @@ pub fn ask(via: cli.Setting, name: Str, timeout: Duration) -> Answer {
 // and that mustn't look like an outage.
 fn answer_in(ran: RunResult) -> Answer {
   claim if ran.status is not :exited(0) { result.outcome is :inconclusive }
+  claim if result.outcome is not :inconclusive {
+    json.decode<Answer>(ran.unchecked_output) == result
+  }
 
   if ran.status is not :exited(0) {
     complaint = ran.error.utf8_lossy()

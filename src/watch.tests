@@ -96,6 +96,7 @@ test "probes that hang, crash or babble are no outage" {
   broken = each(
     hanging(),
     Script { ..failing(), code: 255 },
+    Script { steps: failing().steps + hanging().steps },
     Script { runnable: false },
     saying("failed"),
     saying("x".repeat(100_000)),
@@ -106,6 +107,24 @@ test "probes that hang, crash or babble are no outage" {
     wait(10m)
     expect periods() == ["04:00:01 working", "04:01:40 unknown"]
     expect witness.stderr().count("inconclusive: the probe") == 3
+  })
+}
+
+test "probes that are all slow to answer aren't taken for a pause of the witness" {
+  with_witness(_ => {
+    set_all(Script { steps: [:sleep(8s)] + failing().steps })
+    wait(70s)
+    expect periods() == ["04:00:01 unavailable", "04:01:00 unknown"]
+  })
+}
+
+test "one probe that fails is no outage, whichever it is" {
+  faulty = each("east", "north", "west")
+  with_witness(_ => {
+    Exec.register("reach", failing(), [faulty])
+    wait(65s)
+    expect periods() == ["04:00:01 working", "04:01:00 unknown"]
+    expect recorded().all(check => (check.outcome is :failed) == (check.probe == faulty))
   })
 }
 
