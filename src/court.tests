@@ -1,4 +1,4 @@
-import ./samples { court_json, date_of, example_court }
+import ./samples { court_json, court_json_with, date_of, example_court }
 
 fn complaint(written: Str, replacement: Str) -> Text {
   _ = json.decode_strict<Court>(court_json.replace(written, replacement)) catch e { return "{e}" }
@@ -8,15 +8,30 @@ fn complaint(written: Str, replacement: Str) -> Text {
 test "settings that can't be meant are refused, with the reason" {
   expect complaint("New_York", "Gotham").contains("must be a zone")
   expect complaint("Example ", `Example\n`).contains("must be one line")
+  expect complaint("Example ", `Example\r`).contains("must be one line")
+  expect complaint("Example ", `Example\u001b[2K`).contains("must be one line")
   expect complaint("2027-02-25", "0001-02-25").contains("1970 or later")
   expect complaint("north", "east").contains("the same name")
   expect complaint("north", "-oProxyCommand").contains("begin with a letter")
+  expect complaint("north", "north;reboot").contains("must be letters, digits")
   expect complaint(`probes": 2`, `probes": 4`).contains("more than the number of probes")
   expect complaint(`probes": 2`, `probes": 0`).contains("at least 1")
   expect complaint("24:00", "24:01").contains("00:00 to 24:00")
   expect complaint("24:00", "22:00").contains("don't fit")
   expect complaint("holidays", "holiday").contains("holiday")
   expect complaint(`"holidays"`, `"timing": {"max_gap": 60}, "holidays"`).contains("max_gap has to")
+}
+
+test "so is timing under which a probe's checks couldn't be joined" {
+  timing = each(`{"check_every": 180}`, `{"probe_timeout": 180}`, `{"after_failure_every": 61}`)
+  expect json.decode_strict<Court>(court_json_with("timing", timing)) fails _
+}
+
+test "only the very probe that's named is disregarded" {
+  date = date_of("2027-02-26")
+  court = Court { ..example_court(), disregard: [FaultyProbe { probe: "east", date }] }
+  expect ["east", "east-2", "eas", "west"].filter(probe => court.disregards(probe, date))
+    == ["east"]
 }
 
 fn is_open(date: Str) -> Bool { example_court().is_open(date_of(date)) }

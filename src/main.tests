@@ -151,8 +151,9 @@ test "it waits longer at a court whose checks may be further apart, or take long
 }
 
 test "a record that can't be read isn't taken for a day with no checks" {
+  obstacle = each("c/checks", "c/checks/2027-02-28.jsonl/in-the-way")
   with_one_day(() => {
-    write_file("c/checks/2027-02-28.jsonl/in-the-way", "")
+    write_file(obstacle, "")
     expect run_command("issue c").exit_code == 3
     expect output_of("list c") == ""
   })
@@ -218,6 +219,25 @@ test "corrections are numbered, and every earlier text is kept" {
     expect output_of("show c 2027-02-26 --correction 0") == original
     expect run_command("show c 2027-02-26 --correction 3")
       == refusal("the statement for 2027-02-26 has no correction 3")
+  })
+}
+
+test "the tenth correction comes after the ninth" {
+  with_one_day(() => {
+    _ = output_of("issue c")
+    for number in 1..=11 {
+      edit_file("c/court.json", "Example", "Example {number}")
+      expect output_of(correct_sunday).starts_with("CORRECTION {number} TO")
+    }
+
+    expect output_of("list c") == "2027-02-28  court closed (correction 11)\n"
+  })
+}
+
+test "a reason that quotes a finding doesn't change the one that's listed" {
+  with_correction_needed(() => {
+    _ = output_of("correct c 2027-02-28 --by A --reason 'Finding: may qualify'")
+    expect output_of("list c") == "2027-02-28  court closed (correction 1)\n"
   })
 }
 
@@ -330,6 +350,19 @@ test "statements that have no copies still count, and get them from the next iss
     for file in [sunday, sunday_corrected] {
       expect read_file("c/copies/{file}") == text_of("c/statements/{file}")
     }
+  })
+}
+
+test "copies that can't be read aren't taken for none" {
+  with_one_day(() => {
+    write_file("c/copies", "")
+    expect run_command("list c").exit_code == 3
+
+    remove_file("c/copies")
+    _ = output_of("issue c")
+    remove_file("c/copies/{sunday}")
+    write_file("c/copies/{sunday}/in-the-way", "")
+    expect run_command("list c").exit_code == 3
   })
 }
 

@@ -108,6 +108,31 @@ test "fast failures and slow passes, with the clock set back between them, are n
     .contains("In all: 0:00:00 working, 0:00:00 unavailable, 24:00:00 unknown.\n")
 }
 
+test "the figures are given to the second, with the court's max_gap and only the steps that failed" {
+  settings = Court { ..example_court(), required_probes: 1, timing: court.Timing { max_gap: 200 } }
+  late = moment_of("2027-02-26T23:00:00-05:00")
+  failed = Check {
+    at: late,
+    probe: "east",
+    outcome: :failed,
+    step: :receipt,
+    shift: "s",
+    number: 1,
+  }
+
+  text = describe(settings, date_of("2027-02-26"), [
+    failed,
+    Check { ..failed, at: late + 199s, number: 2 },
+    Check { ..failed, at: late + 300s, number: 3, outcome: :passed, step: none },
+    Check { ..failed, at: late + 307s, number: 4, outcome: :passed, step: none },
+    Check { ..failed, at: late + 400s, number: 5, outcome: :inconclusive, step: :sign_in },
+  ])
+  expect text.contains("all outages     1:00:00    0:03:19      11:59:53\n")
+  expect text.contains("longest outage  0:10:00    0:03:19       0:54:53\n")
+  expect text.contains("east        2       2             1  receipt\n")
+  expect text.contains("at most 200 s apart")
+}
+
 test "a probe that has since been retired still counts" {
   expect finding_in(friday(["east", "south"])) == :may_qualify
 }

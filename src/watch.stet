@@ -16,6 +16,11 @@ shared port Duty = Schedule { pulse, begin, finish }
 
 // Runs until the task is canceled.
 pub fn run(folder: Path, via: cli.Setting) {
+  // Two runs with the same name could be taken for one, and the downtime between them for duty.
+  claim before Schedule.new(_, _, name, _) {
+    last Random.bytes(count) returned drawn and count >= 8 and name == codec.hex(drawn)
+  }
+
   settings = clerk.read_court(folder)
   _lock = io.lock("{folder}/watch.lock", 0s) catch io.Error { reason: :busy, .. } {
     fail clerk.Refusal.already_watching
