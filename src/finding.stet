@@ -105,9 +105,7 @@ pub proof fn gaps_decide_nothing(known: [State], truth: [State], windows: [Windo
     decide(truth, windows, true) == decide(known, windows, true)
   }
 
-  prove every window in windows { is_bounded(known, truth, window) } by {
-    truth_is_bounded(known, truth, window)
-  }
+  prove every window in windows { is_bounded(known, truth, window) }
 }
 
 // What really happened lies between the two reckonings of what's known.
@@ -115,10 +113,4 @@ spec fn is_bounded(known: [State], truth: [State], window: Window) -> Bool {
   (if is_met(known, window, :confirmed) { is_met(truth, window, :confirmed) })
     and (if is_met(truth, window, :confirmed) { is_met(truth, window, :at_worst) })
     and (if is_met(truth, window, :at_worst) { is_met(known, window, :at_worst) })
-}
-
-proof fn truth_is_bounded(known: [State], truth: [State], window: Window) {
-  require truth.size == known.size
-  require every at in 0..known.size { known[at] is :unknown or truth[at] == known[at] }
-  claim is_bounded(known, truth, window)
 }

@@ -86,21 +86,6 @@ pub proof fn outage_needs_agreement(checks: [Check], standard: Standard, second:
     probes.count(probe => failed_around(checks, probe, standard.max_gap, second))
       >= standard.required_probes
   }
-
-  witnesses_are_recorded(checks, found, standard.max_gap, second)
-}
-
-proof fn witnesses_are_recorded(checks: [Check], found: Evidence, max_gap: Int, second: Int) {
-  require every _, history in found.by_probe {
-    every check in history { checks.has(check) }
-  }
-
-  claim witnesses(found, :failed, max_gap, second)
-    <= found.by_probe.keys().count(probe => failed_around(checks, probe, max_gap, second))
-
-  prove every probe, history in found.by_probe {
-    if saw(history, :failed, max_gap, second) { failed_around(checks, probe, max_gap, second) }
-  }
 }
 
 // Counts, for each second of the span, the probes that saw the outcome.
