@@ -5,6 +5,9 @@
   own, and a probe can run any other program that answers in the same way.
 - **What is a remote probe?** Taken to be a machine that runs the checks when it's asked, as over
   ssh, and says what happened. A probe that doesn't answer is no evidence against the court.
+- **What if a probe can't look up or reach the court?** Taken as a failure, since that's what an outage
+  looks like too. Probes that share a broken name server or route could then agree on a false outage,
+  against rule 6, so they should be on different networks.
 - **Does unknown time count toward an extension?** Taken as neither for nor against. If it could
   change the answer, the day is "undetermined", and the clerk decides.
 - **What if enough probes fail while enough others pass?** Taken as an outage, since the court's
@@ -31,6 +34,7 @@
 - The witness trusts its clock. If that's set ahead, days are issued early, and need corrections.
 - If the clock is set back, the time that it goes through twice is unknown, even if the probes saw the
   same both times. That's any second that two shifts cover, each from its first check to its last.
+  Only checks within `max_gap` of the day are looked at.
 - Only one watch may use a folder. It needs a restart for new probes or a new schedule, but reads the
   rest of court.json again before it issues a statement.
 - If a check can't be saved, or its line is damaged, that probe's time around it is unknown. The
