@@ -81,7 +81,7 @@ pub fn Schedule.begin(edit self, probe: Size, now: Moment) -> Ticket? {
       and ticket.at.seconds() == now.seconds()
   }
 
-  // No two of a probe's checks in a shift have the same number, so a lost one leaves a hole.
+  // Each check takes its probe's next number, so that a lost one leaves a hole.
   claim if result is some(ticket) {
     ticket.number == (old @probes)[probe].checks + 1 and @probes[probe].checks == ticket.number
   }
