@@ -117,6 +117,11 @@ test "nor does one that's refused at any step, or sent to a page for signing in"
 }
 
 test blame {
+  :not_sent(:refused(:lookup_failed))              => :inconclusive
+  :not_sent(:refused(:no_such_host))               => :inconclusive
+  :not_sent(:refused(:unreachable))                => :inconclusive
+  :not_sent(:refused(:other))                      => :inconclusive
+  :not_sent(:refused(:not_listening))              => :failed
   :not_sent(:denied)                               => :inconclusive
   :not_sent(:needs_client_certificate)             => :inconclusive
   :not_sent(:timed_out)                            => :failed
