@@ -102,9 +102,19 @@ fn read_body<T: Json + Owned>(step: Step, response: web.Response) -> T {
   json.decode<T>(response.body) catch _ { fail failed(step, "the response can't be understood") }
 }
 
+// Something at the court's address responded to the call, or was given its time to.
+spec fn put_court_to_test(sent: SendResult) -> Bool {
+  match sent {
+    :response(_) | :truncated(_, _) | :too_large(_, _) | :lost(_) | :timed_out => true
+    :not_sent(why) => why is :refused(:not_listening) | :peer_closed | :untrusted(_) | :timed_out
+    :invalid(_) | :canceled(_) => false
+  }
+}
+
 // Decides whether a call that didn't succeed counts against the court. A refusal such as a 401 or a
 // 429 doesn't, since all the probes would agree on it if their own password had expired.
 fn blame(sent: SendResult) -> Outcome {
+  claim if result is not :inconclusive { put_court_to_test(sent) }
   claim if sent.status() is some(status) and 300 <= status < 500 { result is :inconclusive }
   claim if sent is :response(response) and response.status >= 500 { result is :failed }
   claim if sent is :timed_out { result is :failed }
