@@ -5,9 +5,11 @@
   own, and a probe can run any other program that answers in the same way.
 - **What is a remote probe?** Taken to be a machine that runs the checks when it's asked, as over
   ssh, and says what happened. A probe that doesn't answer is no evidence against the court.
-- **What if a probe can't look up or reach the court?** Taken as a failure, since that's what an outage
-  looks like too. Probes that share a broken name server or route could then agree on a false outage,
-  against rule 6, so they should be on different networks.
+- **What if a probe can't look up or reach the court?** With no address or no route, it's
+  inconclusive, so an outage of the court's own name servers or routes is unknown time. A connection
+  that's refused or times out is a failure, and so is a certificate that's out of date, since those are
+  ordinary outages. But a probe's own firewall or wrong clock looks the same, against rule 6, so probes
+  should share neither. The alternative is a second site, which a probe has to reach before it counts.
 - **Does unknown time count toward an extension?** Taken as neither for nor against. If it could
   change the answer, the day is "undetermined", and the clerk decides.
 - **What if enough probes fail while enough others pass?** Taken as an outage, since the court's
@@ -28,8 +30,8 @@
   of it. So the time around each change of state is unknown, and so is a failure that isn't repeated.
 - Probes agree on an outage even if they failed at different steps.
 - A check is dated by the witness's clock, to the second in which the probe was asked.
-- The built-in check fails on a 5xx, a timeout, a connection that fails, an expired certificate, a
-  response that it can't understand or a wrong receipt. Any other trouble is inconclusive.
+- The built-in check fails on a 5xx, a timeout, a connection that's refused or dropped, an expired
+  certificate, a response that it can't understand or a wrong receipt. Other trouble is inconclusive.
 - A pause of the witness of up to three seconds can't be told from its ordinary waiting.
 - The witness trusts its clock. If that's set ahead, days are issued early, and need corrections.
 - If the clock is set back, the time that it goes through twice is unknown, even if the probes saw the
