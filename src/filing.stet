@@ -91,7 +91,9 @@ fn Attempt.send(
   auth: web.Auth?,
   request: web.Request,
 ) -> web.Response {
-  api = web.Client { site: @account.site, auth, timeout: @deadline - Clock.monotonic() }
+  // A working court may close an idle connection just as it's reused, and the call would be lost.
+  network = web.Network { reuse: :never }
+  api = web.Client { site: @account.site, auth, network, timeout: @deadline - Clock.monotonic() }
   sent = api.send(path, request)
   if sent is :response(response) and response.ok() { return response }
   fail Answer { outcome: blame(sent), step, note: sent.describe() }
