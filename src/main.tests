@@ -259,6 +259,19 @@ fn with_correction_needed(scene: fn()) {
   })
 }
 
+// It's still 23:00 on Sunday in Honolulu.
+test "a correction waits for its day to be over, by the corrected settings" {
+  with_correction_needed(() => {
+    edit_file("c/court.json", "America/New_York", "Pacific/Honolulu")
+    too_soon = refusal("by court.json, the checks for 2027-02-28 aren't all in yet")
+    expect run_command(correct_sunday) == too_soon
+    wait(1h + 329s)
+    expect run_command(correct_sunday) == too_soon
+    wait(1s)
+    expect output_of(correct_sunday).starts_with("CORRECTION 1 ")
+  })
+}
+
 test "a corrected statement whose original was removed isn't shown, or issued again" {
   with_correction_needed(() => {
     _ = output_of(correct_sunday)
