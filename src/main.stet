@@ -31,6 +31,11 @@ claim never uses files except [
 // Only a clerk's `correct` makes a correction. The watch never does.
 claim never uses edition.Edition.corrected except [clerk.correct]
 
+// No statement or correction is issued while checks that bear on its day may still come in.
+claim before archive.Archive.add(_, issued) {
+  last clerk.is_settled(_, date, _) returned true and date == issued.date
+}
+
 // Records when a court's filing system was down. FOLDER has court.json, and all that's saved.
 type Command =
   | watch(folder: cli.File, Watch)            // run the probes and issue statements, until stopped
