@@ -46,7 +46,8 @@
 - A probe that has been taken out of court.json still counts for the days when it ran.
 - Where the clocks show a time twice, a threshold's hours are the wider reading. A time that they
   skip means the moment of the jump.
-- A correction that would change nothing is refused, and so is one to a damaged statement.
+- A correction that would change nothing is refused, and so is one to a damaged statement, or to a day
+  whose statement wouldn't be due yet under the corrected settings.
 - A day whose statement or correction is lost is damaged until the file is put back. It's never issued
   again, and its earlier text doesn't come back into force.
 - A statement is issued once it's in statements/. If a crash or an older release left it with no copy,

@@ -17,6 +17,7 @@ pub BadSettings is Shown {
 pub type Refusal =
   | before_first_day(Date)
   | not_begun(Date)
+  | not_settled(Date)
   | not_issued(Date)
   | no_such_correction(Date, Size)
   | nothing_to_correct(Date)
@@ -28,6 +29,7 @@ pub Refusal is Shown {
       :before_first_day(first) => "statements begin on {first}"
       :already_watching => "another witness is watching from this folder"
       :not_begun(date) => "{date} hasn't begun"
+      :not_settled(date) => "by court.json, the checks for {date} aren't all in yet"
       :not_issued(date) => "no statement has been issued for {date}"
       :no_such_correction(date, number) => "the statement for {date} has no correction {number}"
       :nothing_to_correct(date) =>
@@ -123,6 +125,8 @@ pub fn correct(folder: Path, date: Date, grounds: Grounds) -> Text {
   statements.complete_copies()
   editions = statements.editions(date)
   latest = editions.last() else fail Refusal.not_issued(date)
+  if not is_settled(settings, date, Clock.now()) { fail Refusal.not_settled(date) }
+
   description = describe_day(folder, settings, date)
   if description == latest.description() { fail Refusal.nothing_to_correct(date) }
 
