@@ -108,6 +108,15 @@ test "fast failures and slow passes, with the clock set back between them, are n
     .contains("In all: 0:00:00 working, 0:00:00 unavailable, 24:00:00 unknown.\n")
 }
 
+test "a disregarded probe's checks still show that the clock was set back" {
+  (date, noon) = (date_of("2027-02-26"), moment_of("2027-02-26T12:00:00-05:00"))
+  again = Check { at: noon, probe: "north", outcome: :passed, shift: "again", number: 1 }
+  checks = friday_checks(["east", "west"]) + [again, Check { ..again, at: noon + 4h, number: 241 }]
+  settings = Court { ..example_court(), disregard: [court.FaultyProbe { probe: "north", date }] }
+  expect finding_in(describe(example_court(), date, checks)) == :undetermined
+  expect finding_in(describe(settings, date, checks)) == :undetermined
+}
+
 test "the figures are given to the second, with the court's max_gap and only the steps that failed" {
   settings = Court { ..example_court(), required_probes: 1, timing: court.Timing { max_gap: 200 } }
   late = moment_of("2027-02-26T23:00:00-05:00")
