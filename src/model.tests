@@ -1,7 +1,7 @@
 // Compares what a statement prints with a plain model, for generated courts and records. The model
 // is written from the spec and NOTES.md, and must share no code with the witness.
 import random
-import ./court { ClockTime, Court, Threshold, Timing }
+import ./court { ClockTime, Court, FaultyProbe, Threshold, Timing }
 import ./evidence { Check, Outcome }
 import ./samples { date_of, example_court, moment_of }
 import ./statement
@@ -151,5 +151,30 @@ test "a statement's periods, figures and finding agree with a plain model" (seed
     expect text.contains("Finding: undetermined\nNo threshold was confirmed")
   } else {
     expect text.contains("Finding: does not qualify\nNo threshold was met")
+  }
+}
+
+fn printed_state(text: Str, second: Int) -> Text {
+  line =
+    text.lines().last_where(each => each.contains(" EST  ") and seconds_in(each[..8]) <= second)
+  (line else panic("a period begins at midnight")).words().last() else panic("it has a state")
+}
+
+// The clock was set back, so a few checks from another run fall among the first one's.
+test "disregarding a probe never makes unknown time known, or working time an outage" (seed: u64) {
+  var rng = random.new(seed)
+  again = checks_of(draw_minutes(edit rng))
+    .filter(_ => rng.below(8) == 0)
+    .map(check => Check { ..check, shift: "again {check.shift}" })
+  checks = checks_of(draw_minutes(edit rng)) + again
+  date = date_of("2027-02-26")
+  trusting = Court { ..example_court(), required_probes: 1 + rng.below(2) }
+  doubting = Court { ..trusting, disregard: [FaultyProbe { probe: "p{rng.below(3)}", date }] }
+
+  with_all = statement.describe(trusting, date, checks)
+  with_fewer = statement.describe(doubting, date, checks)
+  for second in 60 * first_minute..86_400 by 30 {
+    (before, after) = (printed_state(with_all, second), printed_state(with_fewer, second))
+    expect after == before or after == "unknown" or before == "unavailable"
   }
 }
