@@ -36,7 +36,7 @@
 - The witness trusts its clock. If that's set ahead, days are issued early, and need corrections.
 - If the clock is set back, the time that it goes through twice is unknown, even if the probes saw the
   same both times. That's any second that two shifts cover, each from its first check to its last.
-  Only checks within `max_gap` of the day are looked at.
+  Only checks within `max_gap` of the day are looked at, including a disregarded probe's.
 - Only one watch may use a folder. It needs a restart for new probes or a new schedule, but reads the
   rest of court.json again before it issues a statement.
 - If a check can't be saved, or its line is damaged, that probe's time around it is unknown. The

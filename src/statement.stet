@@ -34,7 +34,7 @@ pub fn describe(settings: Court, date: Date, checks: [Check]) -> Text {
   }
 
   day = settings.day(date)
-  found = Evidence.of(checks.filter(check => not settings.disregards(check.probe, date)))
+  found = Evidence.of(checks.map(check => as_counted(settings, date, check)))
   seconds = timeline.states(found, settings.standard(), day.span)
   windows = settings.thresholds.map(threshold => day.window(threshold))
   verdict = finding.decide(seconds, windows, settings.is_open(date))
@@ -56,6 +56,15 @@ pub fn describe(settings: Court, date: Date, checks: [Check]) -> Text {
     A probe speaks for the time between two like results at most {settings.timing.max_gap} s apart.
 
     """
+}
+
+// A disregarded check says nothing about the court, but still shows when the witness was on duty.
+fn as_counted(settings: Court, date: Date, check: Check) -> Check {
+  if settings.disregards(check.probe, date) {
+    Check { ..check, outcome: :inconclusive }
+  } else {
+    check
+  }
 }
 
 // Reads the finding back from a text that includes a day's description.
