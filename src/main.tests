@@ -298,6 +298,11 @@ test "of two clerks who make the same correction at once, only one does" {
 const sunday = "2027-02-28.txt"
 const sunday_corrected = "2027-02-28.correction-1.txt"
 
+fn dispute_over(file: Str) -> CommandResult {
+  message = "{file} and its copy differ, and either could be the one that was issued"
+  CommandResult { exit_code: 4, stderr: "witness: {message}\n" }
+}
+
 // No command may take an earlier text for the one in force, or issue another in the file's place.
 fn expect_damage_to(file: Str) {
   damaged = CommandResult { exit_code: 4, stderr: "witness: {file} isn't as it was issued\n" }
@@ -336,6 +341,14 @@ test "so is another text in a statement's place, even with a good digest" {
     other = Edition.original(date_of("2027-02-28"), Clock.now(), "Finding: may qualify\n")
     write_file("c/statements/{sunday}", other.text)
     expect_damage_to(sunday)
+  })
+}
+
+test "a true statement isn't blamed for another text in its copy's place" {
+  with_correction_needed(() => {
+    other = Edition.original(date_of("2027-02-28"), Clock.now(), "Finding: may qualify\n")
+    write_file("c/copies/{sunday}", other.text)
+    expect run_command("show c 2027-02-28") == dispute_over(sunday)
   })
 }
 
