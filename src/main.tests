@@ -1,6 +1,8 @@
 // These tests run the real main on a simulated machine. Each begins on Monday 2027-03-01 at 09:00
 // UTC, which is 04:00 at the court.
+import codec
 import json
+import sha256
 import time
 import server/scenarios {
   CommandResult, check_all_or_nothing, check_concurrent, read_file, remove_file, wait, run_command,
@@ -298,6 +300,10 @@ test "of two clerks who make the same correction at once, only one does" {
 const sunday = "2027-02-28.txt"
 const sunday_corrected = "2027-02-28.correction-1.txt"
 
+fn damage_to(file: Str) -> CommandResult {
+  CommandResult { exit_code: 4, stderr: "witness: {file} isn't as it was issued\n" }
+}
+
 fn dispute_over(file: Str) -> CommandResult {
   message = "{file} and its copy differ, and either could be the one that was issued"
   CommandResult { exit_code: 4, stderr: "witness: {message}\n" }
@@ -305,7 +311,7 @@ fn dispute_over(file: Str) -> CommandResult {
 
 // No command may take an earlier text for the one in force, or issue another in the file's place.
 fn expect_damage_to(file: Str) {
-  damaged = CommandResult { exit_code: 4, stderr: "witness: {file} isn't as it was issued\n" }
+  damaged = damage_to(file)
   expect output_of("issue c") == ""
   expect run_command(correct_sunday) == damaged
   expect run_command("show c 2027-02-28") == damaged
@@ -350,6 +356,34 @@ test "a true statement isn't blamed for another text in its copy's place" {
     write_file("c/copies/{sunday}", other.text)
     expect run_command("show c 2027-02-28") == dispute_over(sunday)
   })
+}
+
+test "whatever befalls one file, no other is blamed and no other text is shown" {
+  (folder, file) = (each("statements", "copies"), each(sunday, sunday_corrected))
+  mishap = each("removed", "emptied", "edited", "forged")
+  with_correction_needed(() => {
+    issued = output_of(correct_sunday)
+    path = "c/{folder}/{file}"
+    edited = text_of(path).replace("Finding: court closed", "Finding: may qualify")
+    match mishap {
+      "removed" => remove_file(path)
+      "emptied" => write_file(path, "")
+      "edited" => write_file(path, edited)
+      else => write_file(path, with_good_digest(edited))
+    }
+
+    expect run_command("show c 2027-02-28") == match (folder, mishap) {
+      (_, "forged") => dispute_over(file)
+      ("copies", "removed") => CommandResult { exit_code: 0, stdout: issued }
+      else => damage_to(path.trim_prefix("c/").trim_prefix("statements/"))
+    }
+  })
+}
+
+fn with_good_digest(text: Str) -> Text {
+  label = "SHA-256 of the lines above: "
+  (above, _) = text.cut_text(label)
+  "{above}{label}{codec.hex(sha256.sha256(above))}\n"
 }
 
 test "a damaged copy is named, and is made again once it's removed" {
