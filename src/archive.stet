@@ -6,8 +6,16 @@ import io
 import time { Date }
 import ./edition { Edition }
 
-// A statement's file is missing, or isn't as it was issued.
-pub data Damaged { file: Text }
+pub type Damaged = lost_or_changed(file: Text) | disputed(file: Text)
+
+pub Damaged is Shown {
+  fn text(self) -> Text {
+    match self {
+      :lost_or_changed(file) => "{file} isn't as it was issued"
+      :disputed(file) => "{file} and its copy differ, and either could be the one that was issued"
+    }
+  }
+}
 
 // `latest` has the number of each day's latest edition in either folder. `uncopied` has the days on
 // which some edition had no copy when the archive was opened.
@@ -89,11 +97,12 @@ pub fn Archive.editions(self, date: Date) -> List<Edition> {
   var editions = List<Edition>()
   for number in 0..=last {
     file = file_name(date, number)
-    contents = read_if_there("{@folder}/statements/{file}") else fail Damaged { file }
-    found = edition_after(editions, date, contents) else fail Damaged { file }
+    contents = read_if_there("{@folder}/statements/{file}") else fail Damaged.lost_or_changed(file)
+    found = edition_after(editions, date, contents) else fail Damaged.lost_or_changed(file)
     if read_if_there("{@folder}/copies/{file}") is some(copied) and copied != contents {
       is_copy_sound = edition_after(editions, date, copied) is not none
-      fail Damaged { file: if is_copy_sound { file } else { "copies/{file}" } }
+      if is_copy_sound { fail Damaged.disputed(file) }
+      fail Damaged.lost_or_changed("copies/{file}")
     }
 
     editions.push(found)

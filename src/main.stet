@@ -106,7 +106,7 @@ fn main() -> u8 {
       clerk.Refusal(refusal) => io.report(1, "witness: {system.unquoted_line(refusal.text())}")
       clerk.BadSettings(bad) => io.report(2, "witness: {bad}")
       io.Error(failure) => io.report(3, "witness: {failure}")
-      archive.Damaged(damaged) => io.report(4, "witness: {damaged.file} isn't as it was issued")
+      archive.Damaged(damaged) => io.report(4, "witness: {system.unquoted_line(damaged.text())}")
     }
   }
 

@@ -310,8 +310,7 @@ fn dispute_over(file: Str) -> CommandResult {
 }
 
 // No command may take an earlier text for the one in force, or issue another in the file's place.
-fn expect_damage_to(file: Str) {
-  damaged = damage_to(file)
+fn expect_damage(damaged: CommandResult) {
   expect output_of("issue c") == ""
   expect run_command(correct_sunday) == damaged
   expect run_command("show c 2027-02-28") == damaged
@@ -324,7 +323,7 @@ test "the loss of a day's latest text is noticed, and its copy brings it back" {
     if file == sunday_corrected { _ = output_of(correct_sunday) }
     issued = output_of("show c 2027-02-28")
     remove_file("c/statements/{file}")
-    expect_damage_to(file)
+    expect_damage(damage_to(file))
     expect read_file("c/statements/{file}") is none
 
     write_file("c/statements/{file}", text_of("c/copies/{file}"))
@@ -338,7 +337,7 @@ test "so is the loss of the whole folder of statements" {
     for file in [sunday, sunday_corrected] { remove_file("c/statements/{file}") }
     remove_file("c/statements")
     expect run_command("list c").exit_code == 4
-    expect_damage_to(sunday)
+    expect_damage(damage_to(sunday))
   })
 }
 
@@ -346,7 +345,7 @@ test "so is another text in a statement's place, even with a good digest" {
   with_correction_needed(() => {
     other = Edition.original(date_of("2027-02-28"), Clock.now(), "Finding: may qualify\n")
     write_file("c/statements/{sunday}", other.text)
-    expect_damage_to(sunday)
+    expect_damage(dispute_over(sunday))
   })
 }
 
@@ -390,7 +389,7 @@ test "a damaged copy is named, and is made again once it's removed" {
   with_one_day(() => {
     _ = output_of("issue c")
     edit_file("c/copies/{sunday}", "court closed", "may qualify")
-    expect_damage_to("copies/{sunday}")
+    expect_damage(damage_to("copies/{sunday}"))
 
     remove_file("c/copies/{sunday}")
     expect output_of("issue c") == ""
@@ -431,7 +430,7 @@ test "a damaged statement isn't copied" {
     _ = output_of("issue c")
     remove_file("c/copies/{sunday}")
     edit_file("c/statements/{sunday}", "court closed", "may qualify")
-    expect_damage_to(sunday)
+    expect_damage(damage_to(sunday))
     expect read_file("c/copies/{sunday}") is none
   })
 }
