@@ -161,6 +161,13 @@ test "a record that can't be read isn't taken for a day with no checks" {
   })
 }
 
+test "a mistyped folder isn't taken for one in which no statement was issued" {
+  with_one_day(() => {
+    _ = output_of("issue c")
+    expect run_command("show c/statements 2027-02-28").exit_code == 2
+  })
+}
+
 test "new settings don't change an issued statement" {
   with_record(() => {
     _ = output_of("issue c")
