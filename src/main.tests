@@ -161,10 +161,20 @@ test "a record that can't be read isn't taken for a day with no checks" {
   })
 }
 
-test "a mistyped folder isn't taken for one in which no statement was issued" {
+test "no command takes a mistyped folder for a court's" {
+  folder = each("elsewhere", "c/statements", ".")
+  command = each(
+    "watch {folder} --via reach",
+    "draft {folder}",
+    "issue {folder}",
+    "list {folder}",
+    "show {folder} 2027-02-28",
+    "correct {folder} 2027-02-28 --by A --reason B",
+  )
   with_one_day(() => {
     _ = output_of("issue c")
-    expect run_command("show c/statements 2027-02-28").exit_code == 2
+    result = run_command(command)
+    expect result.exit_code == 2 and result.stderr.contains("court.json")
   })
 }
 
