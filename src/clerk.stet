@@ -90,6 +90,7 @@ pub fn issue_due<E>(folder: Path, report: fn(Str) fails E) {
 // Returns the edition with this number, or else the one that's in force.
 pub fn show(folder: Path, date: Date, number: Size?) -> Text {
   editions = Archive.open(folder).editions(date)
+  if editions.is_empty() { _ = read_court(folder) }  // The folder may have been mistyped.
   latest = editions.last() else fail Refusal.not_issued(date)
   chosen = number else latest.number
   (editions.get(chosen) else fail Refusal.no_such_correction(date, chosen)).text

@@ -184,6 +184,9 @@ test "new settings don't change an issued statement" {
     issued = output_of("show c 2027-02-26")
     edit_file("c/court.json", "2027-05-31", "2027-02-26")
     expect output_of("issue c") == "" and output_of("show c 2027-02-26") == issued
+
+    write_file("c/court.json", "\{")
+    expect output_of("show c 2027-02-26") == issued
   })
 }
 
