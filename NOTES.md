@@ -16,6 +16,16 @@
   required number agree that there was one.
 - **May a correction overrule the probes?** Taken as no, since that could break rules 2 and 3. It
   works the day out again, under the court's corrected settings.
+- **Which moment does a slow check speak for?** Taken as the second in which the probe was asked, by the
+  witness's clock. So a period can begin up to `probe_timeout` before any probe saw its state, which can
+  tip a day that's near a threshold. The alternative is to call that time unknown.
+- **Should a probe have two checks under way?** Taken as no. While the court hangs, each check takes its
+  whole time limit, so the checks after a failure come no faster than that.
+- **Can the witness's clock be trusted?** Taken as yes. If it's set days ahead, even briefly, those days
+  are issued early and each needs a correction. The alternative is to have a clerk confirm a jump.
+- **Is a pause of up to three seconds downtime?** Taken as no, since a busy machine makes such pauses.
+- **What if a day's latest file is lost with its copy?** That isn't noticed, against rule 5: the earlier
+  text is back in force, or the day is issued afresh. To rule it out takes a register kept elsewhere.
 
 ## Rules that must always hold
 1. Every second of a day is in exactly one state: working, unavailable or unknown.
@@ -29,11 +39,9 @@
 - A second is working if it isn't unavailable and the required number of probes passed on both sides
   of it. So the time around each change of state is unknown, and so is a failure that isn't repeated.
 - Probes agree on an outage even if they failed at different steps.
-- A check is dated by the witness's clock, to the second in which the probe was asked.
+- Probes are told apart by name alone, so two names for one machine count twice.
 - The built-in check fails on a 5xx, a timeout, a connection that's refused or dropped, an expired
   certificate, a response that it can't understand or a wrong receipt. Other trouble is inconclusive.
-- A pause of the witness of up to three seconds can't be told from its ordinary waiting.
-- The witness trusts its clock. If that's set ahead, days are issued early, and need corrections.
 - If the clock is set back, the time that it goes through twice is unknown, even if the probes saw the
   same both times. That's any second that two shifts cover, each from its first check to its last.
   Only checks within `max_gap` of the day are looked at, including a disregarded probe's.
@@ -42,8 +50,9 @@
 - If a check can't be saved, or its line is damaged, that probe's time around it is unknown. The
   watch logs it and goes on.
 - Every day from `first_day` gets a statement, even if the witness never ran. It's due `max_gap` +
-  `probe_timeout` + 60 seconds after the day ends.
-- A probe that has been taken out of court.json still counts for the days when it ran.
+  `probe_timeout` + 60 seconds after the day ends. A day whose checks can't be read holds up the later ones.
+- A probe that has been taken out of court.json still counts for the days when it ran. So `disregard`
+  may name any probe, and a mistyped name there isn't noticed.
 - Where the clocks show a time twice, a threshold's hours are the wider reading. A time that they
   skip means the moment of the jump.
 - A correction that would change nothing is refused, and so is one to a damaged statement, or to a day
