@@ -1,31 +1,33 @@
 # Notes
 
-## Open questions about the spec
-- **Which filing system?** The spec names none, so the built-in check speaks a small HTTP API of its
-  own, and a probe can run any other program that answers in the same way.
-- **What is a remote probe?** Taken to be a machine that runs the checks when it's asked, as over
-  ssh, and says what happened. A probe that doesn't answer is no evidence against the court.
+## Questions about the spec
+None is open. The owner has decided these:
+
+- **Which filing system?** The built-in check speaks a small HTTP API of its own, and a probe can run
+  any other program that answers in the same way.
+- **What is a remote probe?** A machine that runs the checks when it's asked, as over ssh, and says
+  what happened. A probe that doesn't answer is no evidence against the court.
 - **What if a probe can't look up or reach the court?** With no address or no route, it's
   inconclusive, so an outage of the court's own name servers or routes is unknown time. A connection
   that's refused or times out is a failure, and so is a certificate that's out of date, since those are
-  ordinary outages. But a probe's own firewall or wrong clock looks the same, against rule 6, so probes
-  should share neither. The alternative is a second site, which a probe has to reach before it counts.
-- **Does unknown time count toward an extension?** Taken as neither for nor against. If it could
-  change the answer, the day is "undetermined", and the clerk decides.
-- **What if enough probes fail while enough others pass?** Taken as an outage, since the court's
-  required number agree that there was one.
-- **May a correction overrule the probes?** Taken as no, since that could break rules 2 and 3. It
-  works the day out again, under the court's corrected settings.
-- **Which moment does a slow check speak for?** Taken as the second in which the probe was asked, by the
+  ordinary outages. A probe's own firewall or wrong clock looks the same, which is an accepted limit
+  of rule 6. A probe doesn't have to reach a second site before it counts.
+- **Does unknown time count toward an extension?** Neither for nor against. If it could change the
+  answer, the day is "undetermined", and the clerk decides.
+- **What if enough probes fail while enough others pass?** It's an outage, since the court's required
+  number agree that there was one.
+- **May a correction overrule the probes?** No, since that could break rules 2 and 3. It works the day
+  out again, under the court's corrected settings.
+- **Which moment does a slow check speak for?** The second in which the probe was asked, by the
   witness's clock. So a period can begin up to `probe_timeout` before any probe saw its state, which can
-  tip a day that's near a threshold. The alternative is to call that time unknown.
-- **Should a probe have two checks under way?** Taken as no. While the court hangs, each check takes its
-  whole time limit, so the checks after a failure come no faster than that.
-- **Can the witness's clock be trusted?** Taken as yes. If it's set days ahead, even briefly, those days
-  are issued early and each needs a correction. The alternative is to have a clerk confirm a jump.
-- **Is a pause of up to three seconds downtime?** Taken as no, since a busy machine makes such pauses.
-- **What if a day's latest file is lost with its copy?** That isn't noticed, against rule 5: the earlier
-  text is back in force, or the day is issued afresh. To rule it out takes a register kept elsewhere.
+  tip a day that's near a threshold.
+- **Should a probe have two checks under way?** No. While the court hangs, each check takes its whole
+  time limit, so the checks after a failure come no faster than that.
+- **Can the witness's clock be trusted?** Yes, and nobody confirms a jump. If it's set days ahead, even
+  briefly, those days are issued early and each needs a correction.
+- **Is a pause of up to three seconds downtime?** No, since a busy machine makes such pauses.
+- **What if a day's latest file is lost with its copy?** That isn't noticed, which is an accepted limit
+  of rule 5: the earlier text is back in force, or the day is issued afresh. No register is kept elsewhere.
 
 ## Rules that must always hold
 1. Every second of a day is in exactly one state: working, unavailable or unknown.
