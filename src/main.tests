@@ -213,6 +213,52 @@ test "two runs at once issue a statement once" {
   with_one_day(() => check_concurrent("issue c", "issue c", reads: ["show c 2027-02-28"]))
 }
 
+// ## Days that are held back
+
+// In UTC, a day needs its own file of checks and those on either side. The 22nd to the 28th are
+// due.
+fn week_in_utc(settings: Str) -> Text {
+  settings.replace("America/New_York", "UTC").replace(`_day": "2027-02-25`, `_day": "2027-02-22`)
+}
+
+fn block_checks(day: Int) { write_file("c/checks/2027-02-{day}.jsonl/in-the-way", "") }
+
+fn unblock_checks(day: Int) {
+  remove_file("c/checks/2027-02-{day}.jsonl/in-the-way")
+  remove_file("c/checks/2027-02-{day}.jsonl")
+}
+
+test "an unreadable file holds back just the days that need it, until it's mended" {
+  with_folder(week_in_utc(court_json), friday_checks(["east", "west"]), () => {
+    block_checks(23)
+    expect run_command("issue c") == CommandResult {
+      exit_code: 3,
+      stdout: """
+        issued 2027-02-25: undetermined
+        issued 2027-02-26: may qualify
+        issued 2027-02-27: court closed
+        issued 2027-02-28: court closed
+
+        """,
+      stderr: """
+        witness: 2027-02-22 is held back: "c/checks/2027-02-23.jsonl": it's a folder
+        witness: 2027-02-23 is held back: "c/checks/2027-02-23.jsonl": it's a folder
+        witness: 2027-02-24 is held back: "c/checks/2027-02-23.jsonl": it's a folder
+
+        """,
+    }
+
+    unblock_checks(23)
+    expect output_of("issue c") == """
+      issued 2027-02-22: undetermined
+      issued 2027-02-23: undetermined
+      issued 2027-02-24: undetermined
+
+      """
+    expect output_of("show c 2027-02-23").starts_with("FILING OUTAGE STATEMENT FOR 2027-02-23\n")
+  })
+}
+
 // ## Corrections
 
 const correct_friday = "correct c 2027-02-26 --by 'A. Clerk' --reason 'It was a holiday'"
