@@ -13,6 +13,8 @@ import ./clerk
 import ./court { Line }
 import ./edition { Grounds }
 import ./filing
+import ./record
+import ./statement
 import ./watch
 
 // The witness never overwrites, renames or removes a file. It saves statements under new names and
@@ -34,6 +36,27 @@ claim never uses edition.Edition.corrected except [clerk.correct]
 // No statement or correction is issued while checks that bear on its day may still come in.
 claim before archive.Archive.add(_, issued) {
   last clerk.is_settled(_, date, _) returned true and date == issued.date
+}
+
+// A day is only described from a successful reading of its own checks.
+claim before statement.describe(settings, date, checks) {
+  last record.checks_near(_, span, margin) returned found
+    and found == checks
+    and span == settings.day(date).span
+    and margin == settings.timing.max_gap
+}
+
+// A statement or a correction has the description that was just worked out for its day.
+claim before edition.Edition.original(date, _, description) { is_description_of(date, description) }
+
+claim before edition.Edition.corrected(latest, _, _, description) {
+  is_description_of(latest.date, description)
+}
+
+spec fn is_description_of(date: Date, description: Str) -> Bool {
+  last statement.describe(_, described, _) returned text
+    and described == date
+    and text == description
 }
 
 // Records when a court's filing system was down. FOLDER has court.json, and all that's saved.

@@ -5,8 +5,8 @@ import json
 import sha256
 import time
 import server/scenarios {
-  CommandResult, check_all_or_nothing, check_concurrent, read_file, remove_file, wait, run_command,
-  write_file,
+  CommandResult, check_all_or_nothing, check_concurrent, main_host, read_file, remove_file, wait,
+  run_command, write_file,
 }
 import ./edition { Edition }
 import ./evidence
@@ -223,6 +223,12 @@ fn week_in_utc(settings: Str) -> Text {
 
 fn block_checks(day: Int) { write_file("c/checks/2027-02-{day}.jsonl/in-the-way", "") }
 
+fn deny_checks(day: Int) {
+  path = "c/checks/2027-02-{day}.jsonl"
+  write_file(path, "")
+  main_host().edit_disk(disk => disk.denied.push(path))
+}
+
 fn unblock_checks(day: Int) {
   remove_file("c/checks/2027-02-{day}.jsonl/in-the-way")
   remove_file("c/checks/2027-02-{day}.jsonl")
@@ -256,6 +262,52 @@ test "an unreadable file holds back just the days that need it, until it's mende
 
       """
     expect output_of("show c 2027-02-23").starts_with("FILING OUTAGE STATEMENT FOR 2027-02-23\n")
+  })
+}
+
+// A day at each place needs the files from this many dates before its own to this many after.
+table Place | time_zone: Str     | earlier: Int | later: Int {
+  greenwich | "UTC"              | 1            | 1
+  new_york  | "America/New_York" | 0            | 1
+  tokyo     | "Asia/Tokyo"       | 1            | 0
+}
+
+type DayOfMonth = Int where 21 <= it <= 28
+type Mishap = folder_in_the_way | access_denied
+type Mishaps = List<(DayOfMonth, Mishap)> where it.size <= 3
+
+// Returns the day of February that each line names first.
+fn days_in(output: Str) -> List<Int> {
+  output.lines().map(line => {
+    (_, rest) = line.cut_text("2027-02-")
+    (rest else panic("it names a date"))[..2].to_int() else panic("that's a day")
+  })
+}
+
+test "whichever days are held back, they're named, and the others are issued" (
+  place: Place,
+  mishaps: Mishaps,
+) {
+  week = [22, 23, 24, 25, 26, 27, 28]
+  held =
+    week.filter(day => mishaps.any(((at, _)) => day - place.earlier <= at <= day + place.later))
+  settings = week_in_utc(court_json).replace("UTC", place.time_zone)
+  with_folder(settings, [], () => {
+    for day, mishap in Map.of_pairs(mishaps) {
+      match mishap {
+        :folder_in_the_way => block_checks(day)
+        :access_denied => deny_checks(day)
+      }
+    }
+
+    result = run_command("issue c")
+    expect days_in(result.stdout) == week.filter(day => not held.has(day))
+    expect days_in(result.stderr) == held
+    expect result.exit_code == if held.is_empty() { 0 } else { 3 }
+
+    main_host().edit_disk(disk => disk.denied.clear())
+    for (day, _) in mishaps { unblock_checks(day) }
+    expect days_in(output_of("issue c")) == held
   })
 }
 

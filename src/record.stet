@@ -14,6 +14,11 @@ pub fn add(folder: Path, check: Check) {
 
 // Returns the checks that were made in the span, or within `margin` seconds of it.
 pub fn checks_near(folder: Path, span: Span, margin: Int) -> List<Check> {
+  // Only a missing file counts as one with no checks.
+  claim if succeeds {
+    io.Reader.each_line never failed and every io.reader failed failure { failure.reason is :missing }
+  }
+
   first = Moment.from_seconds(span.start - margin)
   last = Moment.from_seconds(span.end + margin)
   var checks = List<Check>()
