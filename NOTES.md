@@ -36,6 +36,8 @@ None is open. The owner has decided these:
 4. A day is only said to qualify on confirmed outages, and is never ruled out on unknown time.
 5. An issued statement changes only through a numbered correction, and the earlier text is kept.
 6. A probe that is silent, broken or refused entry is never taken as evidence against the court.
+7. A day is never issued or corrected from checks that couldn't be read.
+8. A day that's held back never holds up another.
 
 ## Other rules
 - A second is working if it isn't unavailable and the required number of probes passed on both sides
@@ -52,7 +54,10 @@ None is open. The owner has decided these:
 - If a check can't be saved, or its line is damaged, that probe's time around it is unknown. The
   watch logs it and goes on.
 - Every day from `first_day` gets a statement, even if the witness never ran. It's due `max_gap` +
-  `probe_timeout` + 60 seconds after the day ends. A day whose checks can't be read holds up the later ones.
+  `probe_timeout` + 60 seconds after the day ends.
+- A day that's due is held back if it needs a file of checks that can't be read. It needs the file of
+  each UTC date that comes within `max_gap` of it. A watch tries it again, and logs it, each minute.
+- If a statement can't be saved, `issue` stops there, and so does that round of the watch.
 - A probe that has been taken out of court.json still counts for the days when it ran. So `disregard`
   may name any probe, and a mistyped name there isn't noticed.
 - Where the clocks show a time twice, a threshold's hours are the wider reading. A time that they

@@ -72,14 +72,27 @@ fn is_settled(settings: Court, date: Date, now: Moment) -> Bool {
   now.seconds() >= settings.day(date).span.end + wait
 }
 
+// A day that's due, but can't be worked out until the cause is mended.
+pub data HeldBack { date: Date, cause: io.Error }
+
+pub HeldBack is Shown {
+  fn text(self) -> Text { "{@date} is held back: {@cause}" }
+}
+
 // Issues each statement that's due, even for a day when the witness never ran, and tells `report`.
-pub fn issue_due<E>(folder: Path, report: fn(Str) fails E) {
+// It tells `warn` of each day that's held back, and goes on to the next.
+pub fn issue_due<E>(folder: Path, report: fn(Str) fails E, warn: fn(HeldBack)) {
   settings = read_court(folder)
   _lock = archive.lock(folder)
   var statements = Archive.open(folder)
   for date in settings.first_day.through(settings.date_at(Clock.now())) {
     if statements.has(date) or not is_settled(settings, date, Clock.now()) { continue }
-    original = Edition.original(date, Clock.now(), describe_day(folder, settings, date))
+    description = describe_day(folder, settings, date) catch cause {
+      warn(HeldBack { date, cause })
+      continue
+    }
+
+    original = Edition.original(date, Clock.now(), description)
     statements.add(original)
     report("issued {date}: {original.finding().words}")
   }

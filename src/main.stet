@@ -102,11 +102,25 @@ fn watch_until_signal(folder: Path, via: cli.Setting) {
   if received is some(signal) { Signals.exit_with_signal(signal) }
 }
 
-fn run(command: Command) {
+// Returns the exit code.
+fn issue(folder: Path) -> u8 {
+  var code: u8 = 0
+  clerk.issue_due(
+    folder,
+    line => print(line),
+    held => {
+      code = io.report(3, "witness: {system.unquoted_line(held.text())}")
+    },
+  )
+
+  code
+}
+
+fn run(command: Command) -> u8 {
   match command {
     :watch(folder, options) => watch_until_signal(folder.path(), options.via)
     :draft(folder, date) => io.write_stdout(clerk.draft(folder.path(), date))
-    :issue(folder) => clerk.issue_due(folder.path(), line => print(line))
+    :issue(folder) => return issue(folder.path())
     :list(folder) => clerk.list(folder.path(), line => print(line))
     :show(folder, date, show) => io.write_stdout(clerk.show(folder.path(), date, show.correction))
     :correct(folder, date, Correct { by, reason }) => {
@@ -120,18 +134,18 @@ fn run(command: Command) {
       print(json.encode(filing.check(account, options.time_limit)))
     }
   }
+
+  0
 }
 
 fn main() -> u8 {
   command = cli.read<Command>("witness") catch e { return cli.report(e) }
   run(command) catch e {
-    return match e {
+    match e {
       clerk.Refusal(refusal) => io.report(1, "witness: {system.unquoted_line(refusal.text())}")
       clerk.BadSettings(bad) => io.report(2, "witness: {bad}")
       io.Error(failure) => io.report(3, "witness: {failure}")
       archive.Damaged(damaged) => io.report(4, "witness: {system.unquoted_line(damaged.text())}")
     }
   }
-
-  0
 }

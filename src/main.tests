@@ -230,8 +230,12 @@ fn deny_checks(day: Int) {
 }
 
 fn unblock_checks(day: Int) {
-  remove_file("c/checks/2027-02-{day}.jsonl/in-the-way")
-  remove_file("c/checks/2027-02-{day}.jsonl")
+  path = "c/checks/2027-02-{day}.jsonl"
+  remove_file("{path}/in-the-way")
+  main_host().edit_disk(disk => {
+    _ = disk.folders.swap_remove(path)
+    disk.denied.retain(each => each != path)
+  })
 }
 
 test "an unreadable file holds back just the days that need it, until it's mended" {
@@ -262,6 +266,25 @@ test "an unreadable file holds back just the days that need it, until it's mende
 
       """
     expect output_of("show c 2027-02-23").starts_with("FILING OUTAGE STATEMENT FOR 2027-02-23\n")
+  })
+}
+
+test "a day that's held back doesn't keep another's copy from being made" {
+  with_folder(week_in_utc(court_json), [], () => {
+    block_checks(23)
+    expect run_command("issue c").exit_code == 3
+    remove_file("c/copies/{sunday}")
+    expect run_command("issue c").exit_code == 3
+    expect read_file("c/copies/{sunday}") == text_of("c/statements/{sunday}")
+  })
+}
+
+test "an issued day whose checks can't be read any more isn't held back, or corrected" {
+  with_correction_needed(() => {
+    block_checks(28)
+    expect run_command("issue c") == CommandResult { exit_code: 0 }
+    expect run_command(correct_sunday).exit_code == 3
+    expect output_of("list c") == "2027-02-28  court closed\n"
   })
 }
 
@@ -305,7 +328,6 @@ test "whichever days are held back, they're named, and the others are issued" (
     expect days_in(result.stderr) == held
     expect result.exit_code == if held.is_empty() { 0 } else { 3 }
 
-    main_host().edit_disk(disk => disk.denied.clear())
     for (day, _) in mishaps { unblock_checks(day) }
     expect days_in(output_of("issue c")) == held
   })

@@ -16,7 +16,8 @@ pub fn add(folder: Path, check: Check) {
 pub fn checks_near(folder: Path, span: Span, margin: Int) -> List<Check> {
   // Only a missing file counts as one with no checks.
   claim if succeeds {
-    io.Reader.each_line never failed and every io.reader failed failure { failure.reason is :missing }
+    io.Reader.each_line never failed
+      and every io.reader failed failure { failure.reason is :missing }
   }
 
   first = Moment.from_seconds(span.start - margin)

@@ -51,12 +51,17 @@ fn keep_pulse() {
 // Each round reads court.json again, so a holiday that has been added needs no restart.
 fn keep_issuing(folder: Path) {
   loop {
-    clerk.issue_due(folder, line => Log.line(system.unquoted_line(line))) catch e {
+    clerk.issue_due(folder, line => Log.line(system.unquoted_line(line)), log_held_back) catch e {
       if not tasks.is_canceled() { Log.line("can't issue statements: {e}") }
     }
 
     if tasks.sleep(1m) is not :woke { return }
   }
+}
+
+// A read that was cut short because the watch is stopping is no fault of the day's.
+fn log_held_back(held: clerk.HeldBack) {
+  if not tasks.is_canceled() { Log.line(system.unquoted_line(held.text())) }
 }
 
 fn keep_checking(folder: Path, via: cli.Setting, index: Size, name: Str, timeout: Duration) {

@@ -3,8 +3,8 @@
 import exec { Script }
 import json
 import server/scenarios {
-  HostProcess, move_clock, power_loss, read_file, run_command, set_disk_fault, start_command, wait,
-  write_file,
+  HostProcess, main_host, move_clock, power_loss, read_file, run_command, set_disk_fault,
+  start_command, wait, write_file,
 }
 import ./evidence { Check }
 import ./main
@@ -273,5 +273,26 @@ test "a broken court.json delays the statements, but not the checks" {
     wait(1m)
     text = run_command("show c 2027-02-28").stdout
     expect text.contains("Finding: court closed\n") and text.contains("In all: 0:59:59 working")
+  })
+}
+
+test "the watch goes on past days that are held back, and issues them once they're mended" {
+  with_witness(late_court(), witness => {
+    wait(1s)
+    write_file("c/checks/2027-02-23.jsonl", "")
+    main_host().edit_disk(disk => disk.denied.push("c/checks/2027-02-23.jsonl"))
+    write_file("c/court.json", late_court().replace("2027-02-25", "2027-02-22"))
+    wait(1m)
+    for day in [22, 23] {
+      expect witness.stderr().count("2027-02-{day} is held back: \"c/checks/2027-02-23.jsonl\"")
+        == 1
+      expect read_file("c/statements/2027-02-{day}.txt") is none
+    }
+
+    expect witness.stderr().contains("issued 2027-02-24")
+
+    main_host().edit_disk(disk => disk.denied.clear())
+    wait(1m)
+    for day in 22..=27 { expect witness.stderr().count("issued 2027-02-{day}") == 1 }
   })
 }
