@@ -68,3 +68,5 @@ None is open. The owner has decided these:
   again, and its earlier text doesn't come back into force.
 - A statement is issued once it's in statements/. If a crash or an older release left it with no copy,
   the next `issue` or `correct` makes one, as a watch does each minute.
+- `list` still gives a statement from before `first_day`, but no hole there. A hole doesn't change its
+  exit code, and a damaged day counts as issued.

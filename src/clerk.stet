@@ -109,13 +109,21 @@ pub fn show(folder: Path, date: Date, number: Size?) -> Text {
   (editions.get(chosen) else fail Refusal.no_such_correction(date, chosen)).text
 }
 
-// Tells `report` each day's finding. A damaged statement fails the call, but only at the end, so
-// that it doesn't hide the other days.
+// Tells `report` each day's finding, and each hole before the latest. A damaged statement fails the
+// call, but only at the end, so that it doesn't hide the other days.
 pub fn list<E>(folder: Path, report: fn(Str) fails E) {
-  _ = read_court(folder)  // A mistyped folder mustn't look like one with no statements.
+  settings = read_court(folder)
   statements = Archive.open(folder)
+  issued = statements.dates()
+  last_day = issued.last() else return
+  holes = settings.first_day.through(last_day).filter(date => not statements.has(date))
   var damage: archive.Damaged? = none
-  for date in statements.dates() {
+  for date in (issued + holes).sorted() {
+    if not statements.has(date) {
+      report("{date}  NOT ISSUED")
+      continue
+    }
+
     editions = statements.editions(date) catch archive.Damaged(damaged) {
       damage = damaged
       report("{date}  DAMAGED")

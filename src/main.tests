@@ -597,3 +597,31 @@ test "the list has the finding that's in force for each day, and goes on past da
     }
   })
 }
+
+test "the list shows each hole from the first day up to the latest that was issued" {
+  with_folder(week_in_utc(court_json), [], () => {
+    for day in [24, 28] { block_checks(day) }
+    _ = run_command("issue c")
+    listed = """
+      2027-02-22  undetermined
+      2027-02-23  NOT ISSUED
+      2027-02-24  NOT ISSUED
+      2027-02-25  NOT ISSUED
+      2027-02-26  undetermined
+
+      """
+    expect output_of("list c") == listed
+
+    edit_file("c/court.json", "2027-02-22", "2027-02-21")
+    expect output_of("list c") == "2027-02-21  NOT ISSUED\n{listed}"
+
+    // A statement from before the first day is still listed, but a hole there isn't.
+    edit_file("c/court.json", "2027-02-21", "2027-02-24")
+    expect output_of("list c") == listed.replace("2027-02-23  NOT ISSUED\n", "")
+
+    // A statement that's lost was still issued.
+    remove_file("c/statements/2027-02-26.txt")
+    result = run_command("list c")
+    expect result.exit_code == 4 and result.stdout.ends_with("NOT ISSUED\n2027-02-26  DAMAGED\n")
+  })
+}
