@@ -435,6 +435,140 @@ test "of two clerks who make the same correction at once, only one does" {
   })
 }
 
+// ## Disregarded probes
+
+const draft_tuesday = "draft c 2025-01-07"
+const correct_tuesday = "correct c 2025-01-07 --by 'The clerk' --reason 'The east probe was faulty'"
+
+const draft_heading =
+  "DRAFT, NOT AN ISSUED STATEMENT\nTime that hasn't been checked yet is unknown.\n\n"
+
+fn entry(probe: Str, date: Str) -> Text {
+  "\{\"probe\": {json.encode(probe)}, \"date\": \"{date}\"}"
+}
+
+// A court whose days may qualify if filing was unavailable from 23:00 to 23:02.
+fn court_disregarding(entries: [Text]) -> Text {
+  """
+    \{"name": "Example Court", "time_zone": "UTC", "first_day": "2025-01-06",
+    "thresholds": [\{"from": "23:00", "until": "23:02", "seconds": 120}],
+    "probes": ["east", "north", "west"], "required_probes": 2, "disregard": [{entries.join(", ")}]}
+    """
+}
+
+// Each probe checks at both ends of those two minutes, on Tuesday 2025-01-07.
+fn tuesday_checks(probes: [Str], outcome: evidence.Outcome) -> List<evidence.Check> {
+  step: evidence.Step? = if outcome is :failed { :upload } else { none }
+  var checks = List<evidence.Check>()
+  for number in 1..=2 {
+    at = moment_of("2025-01-07T23:00:00Z") + 2m * (number - 1)
+    for probe in probes {
+      checks.push(evidence.Check { at, probe, outcome, step, shift: "a-0", number })
+    }
+  }
+
+  checks
+}
+
+const tuesday_outage = """
+  Court: Example Court
+  Day: Tuesday 2025-01-07, UTC
+  Finding: may qualify
+  Confirmed outages met a threshold, so a deadline may be extended.
+
+  THRESHOLDS
+  Hours           Counting       Needs  Confirmed  With unknown
+  23:00 to 23:02  all outages  0:02:00    0:02:00       0:02:00
+
+  PERIODS
+  From          Until           Length  State
+  00:00:00 UTC  23:00:00 UTC  23:00:00  unknown
+  23:00:00 UTC  23:02:00 UTC   0:02:00  unavailable
+  23:02:00 UTC  end of day     0:58:00  unknown
+  In all: 0:00:00 working, 0:02:00 unavailable, 23:58:00 unknown.
+
+  CHECKS
+  Probe  Passed  Failed  Inconclusive  Failed at
+  east        0       2             0  upload
+  north       0       2             0  upload
+  Probes that have to agree: 2.
+  A probe speaks for the time between two like results at most 180 s apart.
+
+  """
+
+fn tuesday_undetermined(rows: [Str]) -> Text {
+  """
+    Court: Example Court
+    Day: Tuesday 2025-01-07, UTC
+    Finding: undetermined
+    No threshold was confirmed as met, but one could have been in the unknown time.
+
+    THRESHOLDS
+    Hours           Counting       Needs  Confirmed  With unknown
+    23:00 to 23:02  all outages  0:02:00    0:00:00       0:02:00
+
+    PERIODS
+    From          Until         Length  State
+    00:00:00 UTC  end of day  24:00:00  unknown
+    In all: 0:00:00 working, 0:00:00 unavailable, 24:00:00 unknown.
+
+    CHECKS
+    {rows.join("\n")}
+    Probes that have to agree: 2.
+    A probe speaks for the time between two like results at most 180 s apart.
+
+    """
+}
+
+// Leaves the files that an earlier run issued for the outage, and returns their text.
+fn save_tuesday() -> Text {
+  text = with_good_digest(
+    "FILING OUTAGE STATEMENT FOR 2025-01-07\nIssued: 2025-01-08 00:06:00 UTC\n\n{tuesday_outage}\n"
+  )
+  for folder in ["statements", "copies"] { write_file("c/{folder}/2025-01-07.txt", text) }
+  text
+}
+
+fn unknown_on_tuesday(names: Str) -> CommandResult {
+  CommandResult {
+    exit_code: 2,
+    stderr: "witness: court.json disregards an unknown probe on 2025-01-07: {names}\n",
+  }
+}
+
+test "a mistyped probe stops its day's draft and correction, but not show or list" {
+  settings = court_disregarding([entry("East", "2025-01-07")])
+  with_folder(settings, tuesday_checks(["east", "north"], :failed), () => {
+    issued = save_tuesday()
+    expect run_command(correct_tuesday) == unknown_on_tuesday(`"East"`)
+    expect run_command(draft_tuesday) == unknown_on_tuesday(`"East"`)
+    expect output_of("show c 2025-01-07") == issued
+    expect output_of("list c") == "2025-01-06  NOT ISSUED\n2025-01-07  may qualify\n"
+
+    edit_file("c/court.json", "East", "east")
+    expect output_of(correct_tuesday).contains("Finding: undetermined\n")
+  })
+}
+
+test "a day isn't changed by another's mistyped probe, or by disregarding one that never ran" {
+  settings = court_disregarding([each(entry("East", "2025-01-06"), entry("west", "2025-01-07"))])
+  with_folder(settings, tuesday_checks(["east", "north"], :failed), () => {
+    expect output_of(draft_tuesday) == draft_heading + tuesday_outage
+  })
+}
+
+test "a retired probe can be disregarded" {
+  settings = court_disregarding([entry("south", "2025-01-07")])
+  with_folder(settings, tuesday_checks(["north", "south"], :failed), () => {
+    expect output_of(draft_tuesday)
+      == draft_heading + tuesday_undetermined([
+        "Probe                Passed  Failed  Inconclusive  Failed at",
+        "north                     0       2             0  upload",
+        "south (disregarded)       0       2             0  upload",
+      ])
+  })
+}
+
 // ## Lost files
 
 const sunday = "2027-02-28.txt"
