@@ -46,6 +46,15 @@ claim before statement.describe(settings, date, checks) {
     and margin == settings.timing.max_gap
 }
 
+// Each probe that's disregarded on a day that's described is one of the court's, or made a check.
+claim before statement.describe(settings, date, checks) {
+  every faulty in settings.disregard {
+    if faulty.date == date {
+      settings.probes.has(faulty.probe) or any check in checks { check.probe == faulty.probe }
+    }
+  }
+}
+
 // A statement or a correction has the description that was just worked out for its day.
 claim before edition.Edition.original(date, _, description) { is_description_of(date, description) }
 

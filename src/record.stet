@@ -14,6 +14,12 @@ pub fn add(folder: Path, check: Check) {
 
 // Returns the checks that were made in the span, or within `margin` seconds of it.
 pub fn checks_near(folder: Path, span: Span, margin: Int) -> List<Check> {
+  claim if succeeds {
+    every check in result {
+      span.start - margin <= check.at.seconds() <= span.end + margin
+    }
+  }
+
   // Only a missing file counts as one with no checks.
   claim if succeeds {
     io.Reader.each_line never failed
