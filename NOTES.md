@@ -36,7 +36,8 @@ None is open. The owner has decided these:
 4. A day is only said to qualify on confirmed outages, and is never ruled out on unknown time.
 5. An issued statement changes only through a numbered correction, and the earlier text is kept.
 6. A probe that is silent, broken or refused entry is never taken as evidence against the court.
-7. A day is never issued or corrected from checks that couldn't be read.
+7. A day is never issued or corrected from checks that couldn't be read, or under a mistaken
+   `disregard` entry for it.
 8. A day that's held back never holds up another.
 
 ## Other rules
@@ -55,11 +56,13 @@ None is open. The owner has decided these:
   watch logs it and goes on.
 - Every day from `first_day` gets a statement, even if the witness never ran. It's due `max_gap` +
   `probe_timeout` + 60 seconds after the day ends.
-- A day that's due is held back if it needs a file of checks that can't be read. It needs the file of
-  each UTC date that comes within `max_gap` of it. A watch tries it again, and logs it, each minute.
+- A day needs the file of checks for each UTC date that comes within `max_gap` of it. A watch tries a
+  day that's held back again each minute, and logs it each time.
 - If a statement can't be saved, `issue` stops there, and so does that round of the watch.
-- A probe that has been taken out of court.json still counts for the days when it ran. So `disregard`
-  may name any probe, and a mistyped name there isn't noticed.
+- A probe that has been taken out of court.json still counts for the days when it ran.
+- A mistaken `disregard` entry is only noticed when its day is worked out, so `issue` says nothing of
+  one for a day that's issued or isn't due. The other refusals of `draft` and `correct` come first,
+  except "already agrees". So does a failure to read the day's checks, since the name could be in them.
 - Where the clocks show a time twice, a threshold's hours are the wider reading. A time that they
   skip means the moment of the jump.
 - A correction that would change nothing is refused, and so is one to a damaged statement, or to a day

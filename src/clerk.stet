@@ -14,6 +14,16 @@ pub BadSettings is Shown {
   fn text(self) -> LogLine { @problem }
 }
 
+// Unlike other bad settings, these only stop the work on one day.
+pub data MistakenNames { date: Date, names: List<Text> }
+
+pub MistakenNames is Shown {
+  fn text(self) -> Text {
+    quoted = @names.map(name => json.encode(name))
+    "court.json disregards an unknown probe on {@date}: {quoted.join(", ")}"
+  }
+}
+
 pub type Refusal =
   | before_first_day(Date)
   | not_begun(Date)
@@ -48,6 +58,9 @@ fn describe_day(folder: Path, settings: Court, date: Date) -> Text {
   claim before record.checks_near(_, _, margin) { margin >= settings.timing.max_gap }
 
   checks = record.checks_near(folder, settings.day(date).span, settings.timing.max_gap)
+  names = settings.mistaken_names(date, checks)
+  if not names.is_empty() { fail MistakenNames { date, names } }
+
   statement.describe(settings, date, checks)
 }
 
@@ -73,10 +86,16 @@ fn is_settled(settings: Court, date: Date, now: Moment) -> Bool {
 }
 
 // A day that's due, but can't be worked out until the cause is mended.
-pub data HeldBack { date: Date, cause: io.Error }
+pub data HeldBack { date: Date, cause: Obstacle }
+pub type Obstacle = unreadable(io.Error) | mistaken(MistakenNames)
 
 pub HeldBack is Shown {
-  fn text(self) -> Text { "{@date} is held back: {@cause}" }
+  fn text(self) -> Text {
+    "{@date} is held back: " + match @cause {
+      :unreadable(failure) => "{failure}"
+      :mistaken(mistake) => "{mistake}"
+    }
+  }
 }
 
 // Issues each statement that's due, even for a day when the witness never ran, and tells `report`.
@@ -87,7 +106,12 @@ pub fn issue_due<E>(folder: Path, report: fn(Str) fails E, warn: fn(HeldBack)) {
   var statements = Archive.open(folder)
   for date in settings.first_day.through(settings.date_at(Clock.now())) {
     if statements.has(date) or not is_settled(settings, date, Clock.now()) { continue }
-    description = describe_day(folder, settings, date) catch cause {
+    description = describe_day(folder, settings, date) catch e {
+      cause: Obstacle = match e {
+        io.Error(failure) => :unreadable(failure)
+        MistakenNames(mistake) => :mistaken(mistake)
+      }
+
       warn(HeldBack { date, cause })
       continue
     }

@@ -3,7 +3,7 @@ import json { Json }
 import time { Date }
 import tzdata
 import zone { Zone }
-import ./evidence { Span }
+import ./evidence { Check, Span }
 import ./finding { Window }
 import ./timeline { ProbeCount, Standard }
 
@@ -112,6 +112,15 @@ pub fn Court.is_open(self, date: Date) -> Bool {
 
 pub fn Court.disregards(self, probe: Str, date: Date) -> Bool {
   @disregard.any(faulty => faulty.probe == probe and faulty.date == date)
+}
+
+// Returns the names that are disregarded on this date, but belong to no probe. A retired probe is
+// known by its checks, so `nearby` has to have those that bear on the day.
+pub fn Court.mistaken_names(self, date: Date, nearby: [Check]) -> List<Text> {
+  @disregard
+    .filter(faulty => faulty.date == date)
+    .map(faulty => faulty.probe)
+    .filter(name => not @probes.has(name) and not nearby.any(check => check.probe == name))
 }
 
 // One date on the court's clock, which is 23 or 25 hours long when the clocks change.

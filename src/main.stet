@@ -111,18 +111,23 @@ fn watch_until_signal(folder: Path, via: cli.Setting) {
   if received is some(signal) { Signals.exit_with_signal(signal) }
 }
 
-// Returns the exit code.
-fn issue(folder: Path) -> u8 {
-  var code: u8 = 0
-  clerk.issue_due(
-    folder,
-    line => print(line),
-    held => {
-      code = io.report(3, "witness: {system.unquoted_line(held.text())}")
-    },
-  )
+fn report(code: u8, message: Str) -> u8 {
+  io.report(code, "witness: {system.unquoted_line(message)}")
+}
 
-  code
+// Returns the exit code, which is the highest of those for the days that are held back.
+fn issue(folder: Path) -> u8 {
+  var highest: u8 = 0
+  clerk.issue_due(folder, print, held => {
+    code: u8 = match held.cause {
+      :mistaken(_) => 2
+      :unreadable(_) => 3
+    }
+
+    highest = max(highest, report(code, held.text()))
+  })
+
+  highest
 }
 
 fn run(command: Command) -> u8 {
@@ -151,10 +156,11 @@ fn main() -> u8 {
   command = cli.read<Command>("witness") catch e { return cli.report(e) }
   run(command) catch e {
     match e {
-      clerk.Refusal(refusal) => io.report(1, "witness: {system.unquoted_line(refusal.text())}")
+      clerk.Refusal(refusal) => report(1, refusal.text())
       clerk.BadSettings(bad) => io.report(2, "witness: {bad}")
+      clerk.MistakenNames(mistake) => report(2, mistake.text())
       io.Error(failure) => io.report(3, "witness: {failure}")
-      archive.Damaged(damaged) => io.report(4, "witness: {system.unquoted_line(damaged.text())}")
+      archive.Damaged(damaged) => report(4, damaged.text())
     }
   }
 }

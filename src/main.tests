@@ -5,8 +5,8 @@ import json
 import sha256
 import time
 import server/scenarios {
-  CommandResult, check_all_or_nothing, check_concurrent, main_host, read_file, remove_file, wait,
-  run_command, write_file,
+  CommandResult, check_all_or_nothing, check_concurrent, main_host, move_clock, read_file,
+  remove_file, wait, run_command, write_file,
 }
 import ./edition { Edition }
 import ./evidence
@@ -221,6 +221,11 @@ fn week_in_utc(settings: Str) -> Text {
   settings.replace("America/New_York", "UTC").replace(`_day": "2027-02-25`, `_day": "2027-02-22`)
 }
 
+fn week_with_mistypes(days: [Int]) -> Text {
+  entries = days.map(day => entry("East", "2027-02-{day}"))
+  week_in_utc(court_json_with("disregard", "[{entries.join(", ")}]"))
+}
+
 fn block_checks(day: Int) { write_file("c/checks/2027-02-{day}.jsonl/in-the-way", "") }
 
 fn deny_checks(day: Int) {
@@ -269,6 +274,30 @@ test "an unreadable file holds back just the days that need it, until it's mende
   })
 }
 
+test "a mistyped probe holds back its day, and an unreadable file on any day decides the exit code" {
+  blocked = each(21, 25, 28)
+  with_folder(week_with_mistypes([25]), [], () => {
+    block_checks(blocked)
+    expect run_command("issue c").exit_code == 3
+
+    unblock_checks(blocked)
+    result = run_command("issue c")
+    expect result.exit_code == 2
+    expect result.stderr
+      == "witness: 2027-02-25 is held back: "
+        + "court.json disregards an unknown probe on 2027-02-25: \"East\"\n"
+  })
+}
+
+test "a mistyped probe is no reason to hold back a day that's issued, or isn't due" {
+  with_one_day(() => {
+    _ = output_of("issue c")
+    entries = "[{entry("East", "2027-02-28")}, {entry("East", "2027-03-01")}]"
+    edit_file("c/court.json", `"holidays"`, "\"disregard\": {entries}, \"holidays\"")
+    expect run_command("issue c") == CommandResult { exit_code: 0 }
+  })
+}
+
 test "a day that's held back doesn't keep another's copy from being made" {
   with_folder(week_in_utc(court_json), [], () => {
     block_checks(23)
@@ -297,6 +326,7 @@ table Place | time_zone: Str     | earlier: Int | later: Int {
 
 type DayOfMonth = Int where 21 <= it <= 28
 type Mishap = folder_in_the_way | access_denied
+type Days = List<DayOfMonth> where it.size <= 3
 type Mishaps = List<(DayOfMonth, Mishap)> where it.size <= 3
 
 // Returns the day of February that each line names first.
@@ -310,11 +340,13 @@ fn days_in(output: Str) -> List<Int> {
 test "whichever days are held back, they're named, and the others are issued" (
   place: Place,
   mishaps: Mishaps,
+  mistyped: Days,
 ) {
   week = [22, 23, 24, 25, 26, 27, 28]
-  held =
+  unreadable =
     week.filter(day => mishaps.any(((at, _)) => day - place.earlier <= at <= day + place.later))
-  settings = week_in_utc(court_json).replace("UTC", place.time_zone)
+  held = week.filter(day => unreadable.has(day) or mistyped.has(day))
+  settings = week_with_mistypes(mistyped).replace("UTC", place.time_zone)
   with_folder(settings, [], () => {
     for day, mishap in Map.of_pairs(mishaps) {
       match mishap {
@@ -326,9 +358,11 @@ test "whichever days are held back, they're named, and the others are issued" (
     result = run_command("issue c")
     expect days_in(result.stdout) == week.filter(day => not held.has(day))
     expect days_in(result.stderr) == held
-    expect result.exit_code == if held.is_empty() { 0 } else { 3 }
+    expect result.exit_code
+      == if held.is_empty() { 0 } else if unreadable.is_empty() { 2 } else { 3 }
 
     for (day, _) in mishaps { unblock_checks(day) }
+    write_file("c/court.json", settings.replace("East", "east"))
     expect days_in(output_of("issue c")) == held
   })
 }
@@ -566,6 +600,53 @@ test "a retired probe can be disregarded" {
         "north                     0       2             0  upload",
         "south (disregarded)       0       2             0  upload",
       ])
+  })
+}
+
+test "a retired probe is known by any check within max_gap of the day, and by no other" {
+  (at, exit_code) = each(
+    ("2025-01-06T23:56:59Z", 2),
+    ("2025-01-06T23:57:00Z", 0),
+    ("2025-01-08T00:03:00Z", 0),
+    ("2025-01-08T00:03:01Z", 2),
+  )
+  check = evidence.Check {
+    at: moment_of(at),
+    probe: "south",
+    outcome: :inconclusive,
+    shift: "s",
+    number: 1,
+  }
+
+  with_folder(court_disregarding([entry("south", "2025-01-07")]), [check], () => {
+    expect run_command(draft_tuesday).exit_code == exit_code
+  })
+}
+
+test "each of a day's mistaken names is given" {
+  entries = ["north", "eas", "east", "east-2"].map(name => entry(name, "2025-01-07"))
+  with_folder(court_disregarding(entries), tuesday_checks(["east"], :failed), () => {
+    expect run_command(draft_tuesday) == unknown_on_tuesday(`"eas", "east-2"`)
+  })
+}
+
+test "the other refusals come before a mistyped probe" {
+  entries = ["2025-01-05", "2025-01-07", "2030-01-01"].map(date => entry("East", date))
+  with_folder(court_disregarding(entries), [], () => {
+    expect run_command("draft c 2025-01-05") == refusal("statements begin on 2025-01-06")
+    expect run_command("draft c 2030-01-01") == refusal("2030-01-01 hasn't begun")
+    expect run_command(correct_tuesday) == refusal("no statement has been issued for 2025-01-07")
+
+    write_file("c/statements/2025-01-07.txt", "")
+    expect run_command(correct_tuesday) == damage_to("2025-01-07.txt")
+
+    _ = save_tuesday()
+    write_file("c/checks/2025-01-07.jsonl/in-the-way", "")
+    expect run_command(draft_tuesday).exit_code == 3 and run_command(correct_tuesday).exit_code == 3
+
+    move_clock(moment_of("2025-01-08T00:00:00Z") - Clock.now())
+    expect run_command(correct_tuesday)
+      == refusal("by court.json, the checks for 2025-01-07 aren't all in yet")
   })
 }
 

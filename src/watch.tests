@@ -296,3 +296,18 @@ test "the watch goes on past days that are held back, and issues them once they'
     for day in 22..=27 { expect witness.stderr().count("issued 2027-02-{day}") == 1 }
   })
 }
+
+test "a mistyped probe delays its own day's statement, but not the others or the checks" {
+  entries = `[{"probe": "East", "date": "2027-02-26"}, {"probe": "East", "date": "2027-03-01"}]`
+  settings = court_json_with("disregard", entries)
+  with_witness(settings, witness => {
+    wait(65s)
+    expect witness.stderr().count("2027-02-26 is held back: court.json disregards") == 2
+    expect witness.stderr().count("issued ") == 3
+
+    write_file("c/court.json", settings.replace("East", "east"))
+    wait(1m)
+    expect witness.stderr().count("issued 2027-02-26") == 1
+    expect periods() == ["04:00:01 working", "04:01:20 unknown"]
+  })
+}
