@@ -63,6 +63,8 @@ None is open. The owner has decided these:
 - A mistaken `disregard` entry is only noticed when its day is worked out, so `issue` says nothing of
   one for a day that's issued or isn't due. The other refusals of `draft` and `correct` come first,
   except "already agrees". So does a failure to read the day's checks, since the name could be in them.
+- A name in `disregard` that no probe could have, such as one with a space, is a mistaken entry like any
+  other. A date there that isn't one still makes all of court.json bad.
 - Where the clocks show a time twice, a threshold's hours are the wider reading. A time that they
   skip means the moment of the jump.
 - A correction that would change nothing is refused, and so is one to a damaged statement, or to a day

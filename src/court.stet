@@ -45,8 +45,9 @@ fn is_probe_name(name: Str) -> Bool {
     and name.bytes.all(b => b.is_letter() or b.is_digit() or b is '-' | '_' | '.' | '@')
 }
 
-// A probe whose checks aren't to count toward one day's statement.
-pub data FaultyProbe { probe: ProbeName, date: Date }
+// A probe whose checks aren't to count toward one day's statement. Any text is read as its name,
+// so that a slip such as a stray space stops just that day, and not all of court.json.
+pub data FaultyProbe { probe: Text, date: Date }
 
 pub type Seconds = Int where 1 <= it <= 86_400
 
@@ -120,7 +121,8 @@ pub fn Court.mistaken_names(self, date: Date, nearby: [Check]) -> List<Text> {
   @disregard
     .filter(faulty => faulty.date == date)
     .map(faulty => faulty.probe)
-    .filter(name => not @probes.has(name) and not nearby.any(check => check.probe == name))
+    .filter(name => not @probes.any(probe => probe == name))
+    .filter(name => not nearby.any(check => check.probe == name))
 }
 
 // One date on the court's clock, which is 23 or 25 hours long when the clocks change.

@@ -50,7 +50,8 @@ claim before statement.describe(settings, date, checks) {
 claim before statement.describe(settings, date, checks) {
   every faulty in settings.disregard {
     if faulty.date == date {
-      settings.probes.has(faulty.probe) or any check in checks { check.probe == faulty.probe }
+      (any probe in settings.probes { probe == faulty.probe })
+        or any check in checks { check.probe == faulty.probe }
     }
   }
 }

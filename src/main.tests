@@ -603,6 +603,18 @@ test "a retired probe can be disregarded" {
   })
 }
 
+test "a disregarded probe's passes can't rule a day out" {
+  settings = court_disregarding([entry("east", "2025-01-07")])
+  with_folder(settings, tuesday_checks(["east", "north"], :passed), () => {
+    expect output_of(draft_tuesday)
+      == draft_heading + tuesday_undetermined([
+        "Probe               Passed  Failed  Inconclusive  Failed at",
+        "east (disregarded)       2       0             0",
+        "north                    2       0             0",
+      ])
+  })
+}
+
 test "a retired probe is known by any check within max_gap of the day, and by no other" {
   (at, exit_code) = each(
     ("2025-01-06T23:56:59Z", 2),
@@ -627,6 +639,14 @@ test "each of a day's mistaken names is given" {
   entries = ["north", "eas", "east", "east-2"].map(name => entry(name, "2025-01-07"))
   with_folder(court_disregarding(entries), tuesday_checks(["east"], :failed), () => {
     expect run_command(draft_tuesday) == unknown_on_tuesday(`"eas", "east-2"`)
+  })
+}
+
+test "a name that no probe could have is mistaken like any other, and stops no other day" {
+  (name, shown) = each(("east ", `"east "`), ("", `""`), ("éast", `"éast"`), ("a\nb", `"a\nb"`))
+  with_folder(court_disregarding([entry(name, "2025-01-07")]), [], () => {
+    expect run_command(draft_tuesday) == unknown_on_tuesday(shown)
+    expect run_command("draft c 2025-01-06").exit_code == 0
   })
 }
 

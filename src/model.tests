@@ -49,6 +49,11 @@ fn draw_threshold(edit rng: random.Rng) -> Threshold {
   }
 }
 
+// Half of these are for the next day, and so change nothing.
+fn draw_faulty_probe(edit rng: random.Rng) -> FaultyProbe {
+  FaultyProbe { probe: "p{rng.below(3)}", date: date_of("2027-02-{26 + rng.below(2)}") }
+}
+
 fn checks_of(minutes: [Minute]) -> List<Check> {
   var checks = List<Check>()
   for index, minute in minutes {
@@ -76,9 +81,10 @@ fn speaks(minutes: [Minute], probe: Int, outcome: Outcome, max_gap: Int, now: In
 }
 
 fn state_of(minutes: [Minute], settings: Court, now: Int) -> Text {
+  faulty = settings.disregard.filter(entry => entry.date.day == 26).map(entry => entry.probe)
+  trusted = [0, 1, 2].filter(probe => not faulty.has("p{probe}"))
   for (outcome, state) in [(Outcome.failed, "unavailable"), (Outcome.passed, "working")] {
-    agreeing =
-      [0, 1, 2].count(probe => speaks(minutes, probe, outcome, settings.timing.max_gap, now))
+    agreeing = trusted.count(probe => speaks(minutes, probe, outcome, settings.timing.max_gap, now))
     if agreeing >= settings.required_probes { return state }
   }
 
@@ -129,6 +135,7 @@ test "a statement's periods, figures and finding agree with a plain model" (seed
     required_probes: 1 + rng.below(3),
     timing: Timing { max_gap: 120 + 60 * rng.below(3) - rng.below(2) },
     thresholds: [draw_threshold(edit rng), draw_threshold(edit rng)],
+    disregard: List.filled_by(rng.below(3), _ => draw_faulty_probe(edit rng)),
   }
 
   var checks = checks_of(minutes)

@@ -23,6 +23,22 @@ pub fn describe(settings: Court, date: Date, checks: [Check]) -> Text {
       and standard.max_gap == settings.timing.max_gap
   }
 
+  // A disregarded probe is no witness to any second, either for the court or against it.
+  claim before timeline.states(counted, _, _) {
+    every probe, history in counted.by_probe {
+      if is_faulty(settings, date, probe) {
+        every check in history { check.outcome is :inconclusive }
+      }
+    }
+  }
+
+  // The other probes' checks count just as they were recorded.
+  claim before Evidence.of(counted) {
+    counted.size == checks.size and every i, check in checks {
+      is_faulty(settings, date, check.probe) or counted[i] == check
+    }
+  }
+
   // The day is judged on those seconds, by each of the court's thresholds and by its calendar.
   claim before finding.decide(judged, limits, is_open) {
     (last timeline.states returned found_states and judged == found_states)
@@ -56,6 +72,10 @@ pub fn describe(settings: Court, date: Date, checks: [Check]) -> Text {
     A probe speaks for the time between two like results at most {settings.timing.max_gap} s apart.
 
     """
+}
+
+spec fn is_faulty(settings: Court, date: Date, probe: Str) -> Bool {
+  any entry in settings.disregard { entry.probe == probe and entry.date == date }
 }
 
 // A disregarded check says nothing about the court, but still shows when the witness was on duty.
