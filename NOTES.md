@@ -58,6 +58,8 @@ None is open. The owner has decided these:
   `probe_timeout` + 60 seconds after the day ends.
 - A day needs the file of checks for each UTC date that comes within `max_gap` of it. A watch tries a
   day that's held back again each minute, and logs it each time.
+- A file of checks that's missing, or is a link to a missing file in the folder, counts as having no
+  checks. Its time is unknown, and no day is held back for it.
 - If a statement can't be saved, `issue` stops there, and so does that round of the watch.
 - A probe that has been taken out of court.json still counts for the days when it ran.
 - A mistaken `disregard` entry is only noticed when its day is worked out, so `issue` says nothing of
