@@ -13,11 +13,11 @@ None is open. The owner has decided these:
   ordinary outages. A probe's own firewall or wrong clock looks the same, which is an accepted limit
   of rule 6. A probe doesn't have to reach a second site before it counts.
 - **Does unknown time count toward an extension?** Neither for nor against. If it could change the
-  answer, the day is "undetermined", and the clerk decides.
+  answer, the day is "undetermined", and the clerk decides by a ruling.
 - **What if enough probes fail while enough others pass?** It's an outage, since the court's required
   number agree that there was one.
-- **May a correction overrule the probes?** No, since that could break rules 2 and 3. It works the day
-  out again, under the court's corrected settings.
+- **May a correction overrule the probes?** No, since that could break rules 2 and 3. `correct` works the
+  day out again, under the court's corrected settings, and a ruling repeats the description in force.
 - **Which moment does a slow check speak for?** The second in which the probe was asked, by the
   witness's clock. So a period can begin up to `probe_timeout` before any probe saw its state, which can
   tip a day that's near a threshold.
@@ -33,12 +33,18 @@ None is open. The owner has decided these:
 1. Every second of a day is in exactly one state: working, unavailable or unknown.
 2. No second is called unavailable unless the required number of different probes agree.
 3. Time when the witness itself was down is always unknown.
-4. A day is only said to qualify on confirmed outages, and is never ruled out on unknown time.
+4. A day is only said to qualify on confirmed outages, and is never ruled out on unknown time. That's
+   its finding, which a clerk's ruling leaves "undetermined".
 5. An issued statement changes only through a numbered correction, and the earlier text is kept.
 6. A probe that is silent, broken or refused entry is never taken as evidence against the court.
 7. A day is never issued or corrected from checks that couldn't be read, or under a mistaken
-   `disregard` entry for it.
+   `disregard` entry for it. A ruling works nothing out, so neither stops one.
 8. A day that's held back never holds up another.
+9. A deadline passes over a day exactly when its text in force allows it, or it has no statement and
+   the court is closed. One that stops on an undecided or unissued day always says that it's pending.
+10. Only a clerk's `rule` makes a ruling, and only on an undetermined day. It never changes a period,
+    a figure or a finding.
+11. A ruling counts only for the description that it was made on.
 
 ## Other rules
 - A second is working if it isn't unavailable and the required number of probes passed on both sides
@@ -71,9 +77,19 @@ None is open. The owner has decided these:
   skip means the moment of the jump.
 - A correction that would change nothing is refused, and so is one to a damaged statement, or to a day
   whose statement wouldn't be due yet under the corrected settings.
+- Any change to a description makes its ruling lapse, even a new name for the court. A ruling that has
+  lapsed doesn't come back if a later correction restores that description.
+- A text with a ruling is damaged, whatever its digest, unless it's a correction that repeats the
+  undetermined description before it.
+- `rule` reports damage before any refusal. It refuses the ruling that's in force even with another
+  name or reason. Like `correct`, it accepts an issued day from before `first_day`, though `deadline`
+  refuses to start there.
+- No day would ever stop a deadline's walk if `open_on` is empty and no issued day stops it, or if it
+  passes over 9999-12-31.
+- `deadline` exits with 3 if it can't list the statements or their copies, or read a day that it reaches.
 - A day whose statement or correction is lost is damaged until the file is put back. It's never issued
   again, and its earlier text doesn't come back into force.
 - A statement is issued once it's in statements/. If a crash or an older release left it with no copy,
-  the next `issue` or `correct` makes one, as a watch does each minute.
+  the next `issue`, `correct` or `rule` makes one, as a watch does each minute.
 - `list` still gives a statement from before `first_day`, but no hole there. A hole doesn't change its
   exit code, and a damaged day counts as issued.
