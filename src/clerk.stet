@@ -4,7 +4,8 @@ import json
 import time { Date }
 import ./archive { Archive }
 import ./court { Court }
-import ./edition { Edition, Grounds }
+import ./edition { Edition, Grounds, Ruling }
+import ./finding { Finding }
 import ./record
 import ./statement
 
@@ -31,6 +32,8 @@ pub type Refusal =
   | not_issued(Date)
   | no_such_correction(Date, Size)
   | nothing_to_correct(Date)
+  | not_undetermined(Date, Finding)
+  | already_ruled(Date, Ruling)
   | already_watching
 
 pub Refusal is Shown {
@@ -44,6 +47,8 @@ pub Refusal is Shown {
       :no_such_correction(date, number) => "the statement for {date} has no correction {number}"
       :nothing_to_correct(date) =>
         "the statement for {date} already agrees with court.json and the record"
+      :not_undetermined(date, found) => "{date} isn't undetermined: {found.words}"
+      :already_ruled(date, ruling) => "{date} already has that ruling: {ruling.words}"
     }
   }
 }
@@ -155,11 +160,19 @@ pub fn list<E>(folder: Path, report: fn(Str) fails E) {
     }
 
     latest = editions.last() else panic("a listed day has a statement")
-    remark = if latest.number == 0 { "" } else { " (correction {latest.number})" }
-    report("{date}  {latest.finding().words}{remark}")
+    report(latest.summary().text())
   }
 
   if damage is some(damaged) { fail damaged }
+}
+
+// Returns the edition in force, which the day's next correction would replace.
+fn edition_to_replace(settings: Court, statements: Archive, date: Date) -> Edition {
+  editions = statements.editions(date)
+  latest = editions.last() else fail Refusal.not_issued(date)
+  if not is_settled(settings, date, Clock.now()) { fail Refusal.not_settled(date) }
+
+  latest
 }
 
 // Works an issued day out again from the record, under the settings as they are now. One that
@@ -169,14 +182,28 @@ pub fn correct(folder: Path, date: Date, grounds: Grounds) -> Text {
   _lock = archive.lock(folder)
   var statements = Archive.open(folder)
   statements.complete_copies()
-  editions = statements.editions(date)
-  latest = editions.last() else fail Refusal.not_issued(date)
-  if not is_settled(settings, date, Clock.now()) { fail Refusal.not_settled(date) }
-
+  latest = edition_to_replace(settings, statements, date)
   description = describe_day(folder, settings, date)
   if description == latest.description() { fail Refusal.nothing_to_correct(date) }
 
   correction = latest.corrected(grounds, Clock.now(), description)
   statements.add(correction)
   correction.text
+}
+
+// Issues the clerk's ruling on an undetermined day as its next correction, and returns the day's
+// line in the list. Like a correction, it's safe to repeat.
+pub fn rule(folder: Path, date: Date, ruling: Ruling, grounds: Grounds) -> Text {
+  settings = read_court(folder)
+  _lock = archive.lock(folder)
+  var statements = Archive.open(folder)
+  statements.complete_copies()
+  latest = edition_to_replace(settings, statements, date)
+  found = latest.finding()
+  if found is not :undetermined { fail Refusal.not_undetermined(date, found) }
+  if latest.ruling() == ruling { fail Refusal.already_ruled(date, ruling) }
+
+  correction = latest.ruled(ruling, grounds, Clock.now())
+  statements.add(correction)
+  correction.summary().text()
 }

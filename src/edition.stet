@@ -9,12 +9,30 @@ import ./finding { Finding }
 import ./statement
 
 const digest_label = "SHA-256 of the lines above: "
+const ruling_label = "Ruling: "
 
 // Number 0 is the original statement, and the others are its corrections.
 pub type Edition { pub readonly date: Date, pub readonly number: Size, pub readonly text: Text }
 
 // Who makes a correction, and why.
 pub data Grounds { by: Line, reason: Line }
+
+// The clerk's decision on an undetermined day.
+pub table Ruling | words: Str {
+  granted        | "extension granted"
+  denied         | "extension denied"
+}
+
+// What an edition says of its day. It's shown as that day's line in the list.
+pub data Summary { date: Date, number: Size, finding: Finding, ruling: Ruling? }
+
+pub Summary is Shown {
+  fn text(self) -> Text {
+    decision = if @ruling is some(ruling) { ", {ruling.words}" } else { "" }
+    remark = if @number == 0 { "" } else { " (correction {@number})" }
+    "{@date}  {@finding.words}{decision}{remark}"
+  }
+}
 
 fn digest_of(text: Str) -> Text { codec.hex(sha256.sha256(text)) }
 
@@ -33,6 +51,17 @@ pub fn Edition.description(self) -> Str {
 
 pub fn Edition.finding(self) -> Finding {
   statement.finding_in(@text) else panic("every edition has a finding")
+}
+
+// A ruling is only in force while the edition that made it is, so no later description inherits it.
+pub fn Edition.ruling(self) -> Ruling? {
+  (heading, _) = @text.cut_text("\n\n")
+  lines = heading.lines()
+  Ruling.all.first_where(each => lines.has("{ruling_label}{each.words}"))
+}
+
+pub fn Edition.summary(self) -> Summary {
+  Summary { date: @date, number: @number, finding: @finding(), ruling: @ruling() }
 }
 
 fn original_title(date: Date) -> Text { "FILING OUTAGE STATEMENT FOR {date}\n" }
@@ -54,7 +83,16 @@ pub fn Edition.original(date: Date, now: Moment, description: Str) -> Edition {
 pub fn Edition.corrected(self, grounds: Grounds, now: Moment, description: Str) -> Edition {
   claim result.date == @date and result.number == @number + 1
 
-  details = "Corrected by: {grounds.by}\nReason: {grounds.reason}\n"
+  @next(grounds, now, "", description)
+}
+
+pub fn Edition.ruled(self, ruling: Ruling, grounds: Grounds, now: Moment) -> Edition {
+  @next(grounds, now, "{ruling_label}{ruling.words}\n", @description())
+}
+
+// `remark` is empty, or is one more line for the heading.
+fn Edition.next(self, grounds: Grounds, now: Moment, remark: Str, description: Str) -> Edition {
+  details = "Corrected by: {grounds.by}\nReason: {grounds.reason}\n{remark}"
   text = compose(@next_title(), now, details, description)
   Edition { date: @date, number: @number + 1, text }
 }

@@ -34,3 +34,19 @@ test "a file with a good digest but no finding, or no end to its heading, isn't 
   rest = each("\nFinding: maybe\n", "Finding: may qualify\n")
   expect Edition.read_original(with_digest(original_title(date) + rest), date) is none
 }
+
+test "a ruling reads back, with the description that it was made on" (ruling: Ruling, rest: Text) {
+  description = "Finding: undetermined\n{rest}"
+  original = Edition.original(date_of("2027-02-26"), Moment.epoch(), description)
+  ruled = original.ruled(ruling, Grounds { by: "A", reason: "B" }, Moment.epoch())
+  expect original.read_correction(ruled.text) == ruled
+  expect ruled.ruling() == ruling and ruled.description() == description
+}
+
+test "a name, a reason or a description that quotes a ruling doesn't make one" {
+  quoted = "Ruling: extension granted"
+  grounds = Grounds { by: quoted, reason: quoted }
+  first = sample().corrected(grounds, Moment.epoch(), "{quoted}\nFinding: undetermined\n")
+  expect first.ruling() is none
+  expect first.ruled(:denied, grounds, Moment.epoch()).ruling() == :denied
+}

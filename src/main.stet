@@ -11,7 +11,7 @@ import time { Date }
 import ./archive
 import ./clerk
 import ./court { Line }
-import ./edition { Grounds }
+import ./edition { Grounds, Ruling }
 import ./filing
 import ./record
 import ./statement
@@ -30,7 +30,7 @@ claim never uses files except [
   exec.run,
 ]
 
-// Only a clerk's `correct` makes a correction. The watch never does.
+// Only a clerk's `correct` gives an issued day another description. The watch never does.
 claim never uses edition.Edition.corrected except [clerk.correct]
 
 // No statement or correction is issued while checks that bear on its day may still come in.
@@ -78,6 +78,8 @@ type Command =
   | show(folder: cli.File, date: Date, Show)  // print a day's statement
   // work a day out again, as a numbered correction
   | correct(folder: cli.File, date: Date, Correct)
+  // grant or deny an extension for an undetermined day, as a numbered correction
+  | rule(folder: cli.File, date: Date, Rule)
   | check(Check)  // on a probe: try to file at COURT_URL, as COURT_USER with COURT_PASSWORD
 
 data Watch {
@@ -99,11 +101,21 @@ data Correct {
   reason: Line,  // why it's needed
 }
 
+data Rule {
+  extension: Ruling,  // what the clerk has decided
+  by: Line,           // who is making the ruling
+  reason: Line,       // why
+}
+
 Command is cli.Cli
 Watch is cli.Cli { via as "--via PROGRAM" }
 Check is cli.Cli
 Show is cli.Cli
 Correct is cli.Cli { by as "--by NAME", reason as "--reason TEXT" }
+
+Rule is cli.Cli {
+  extension as "--extension", by as "--by NAME", reason as "--reason TEXT"
+}
 
 fn print(line: Str) { io.write_stdout("{line}\n") }
 
@@ -140,6 +152,9 @@ fn run(command: Command) -> u8 {
     :show(folder, date, show) => io.write_stdout(clerk.show(folder.path(), date, show.correction))
     :correct(folder, date, Correct { by, reason }) => {
       io.write_stdout(clerk.correct(folder.path(), date, Grounds { by, reason }))
+    }
+    :rule(folder, date, Rule { extension, by, reason }) => {
+      print(clerk.rule(folder.path(), date, extension, Grounds { by, reason }))
     }
     :check(options) => {
       account = filing.Account.from_environment() catch e {

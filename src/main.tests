@@ -170,6 +170,7 @@ test "no command takes a mistyped folder for a court's" {
     "list {folder}",
     "show {folder} 2027-02-28",
     "correct {folder} 2027-02-28 --by A --reason B",
+    "rule {folder} 2027-02-28 --extension granted --by A --reason B",
   )
   with_one_day(() => {
     _ = output_of("issue c")
@@ -469,6 +470,122 @@ test "of two clerks who make the same correction at once, only one does" {
   })
 }
 
+// ## Rulings
+
+const grant_sunday = "rule c 2027-02-28 --extension granted --by A --reason B"
+const deny_sunday = "rule c 2027-02-28 --extension denied --by C --reason D"
+
+// The court is open on Sundays, so with no checks the day is issued as undetermined.
+fn with_ruling_needed(scene: fn()) {
+  with_folder(court_json_with("open_on", `["sun"]`).replace("2027-02-25", "2027-02-28"), [], () => {
+    _ = output_of("issue c")
+    scene()
+  })
+}
+
+test "a ruling is the next correction, and repeats the description word for word" {
+  with_ruling_needed(() => {
+    original = output_of("show c 2027-02-28")
+    line = "2027-02-28  undetermined, extension granted (correction 1)\n"
+    expect output_of(grant_sunday) == line and output_of("list c") == line
+
+    (heading, _) = original.cut_text("\n\n")
+    new_heading = """
+      CORRECTION 1 TO THE FILING OUTAGE STATEMENT FOR 2027-02-28
+      Replaces the text with SHA-256: {original.last_bytes(65).trim()}
+      Issued: 2027-03-01 09:00:00 UTC
+      Corrected by: A
+      Reason: B
+      Ruling: extension granted
+      """
+    ruling = with_good_digest(original.replace(heading, new_heading))
+    expect output_of("show c 2027-02-28") == ruling
+    expect read_file("c/copies/{sunday_corrected}") == ruling
+    expect output_of("show c 2027-02-28 --correction 0") == original
+  })
+}
+
+test "the opposite ruling reverses one, and the same ruling is refused" {
+  with_ruling_needed(() => {
+    _ = output_of(grant_sunday)
+    expect run_command(deny_sunday.replace("denied", "granted"))
+      == refusal("2027-02-28 already has that ruling: extension granted")
+    expect output_of(deny_sunday) == "2027-02-28  undetermined, extension denied (correction 2)\n"
+    expect run_command(deny_sunday)
+      == refusal("2027-02-28 already has that ruling: extension denied")
+    expect output_of(grant_sunday) == "2027-02-28  undetermined, extension granted (correction 3)\n"
+  })
+}
+
+test "a ruling needs a statement whose finding in force is undetermined" {
+  with_ruling_needed(() => {
+    for date in ["2027-02-27", "2027-03-01", "9999-12-31"] {
+      expect run_command(grant_sunday.replace("2027-02-28", date))
+        == refusal("no statement has been issued for {date}")
+    }
+
+    edit_file("c/court.json", `"sun"`, `"mon"`)
+    _ = output_of(correct_sunday)
+    expect run_command(grant_sunday) == refusal("2027-02-28 isn't undetermined: court closed")
+  })
+}
+
+test "a ruling waits for its day to be due, by the settings as they are now" {
+  with_ruling_needed(() => {
+    edit_file("c/court.json", "America/New_York", "Pacific/Honolulu")
+    wait(1h + 329s)
+    expect run_command(grant_sunday)
+      == refusal("by court.json, the checks for 2027-02-28 aren't all in yet")
+    wait(1s)
+    expect run_command(grant_sunday).exit_code == 0
+  })
+}
+
+test "a ruling isn't affected by a new calendar, unreadable checks or a mistyped probe" {
+  with_ruling_needed(() => {
+    edit_file("c/court.json", `["sun"]`, "[], \"disregard\": [{entry("East", "2027-02-28")}]")
+    block_checks(28)
+    expect output_of(grant_sunday) == "2027-02-28  undetermined, extension granted (correction 1)\n"
+  })
+}
+
+test "a ruling needs a decision, and a name and a reason of one line each" {
+  options = each(
+    "--by A --reason B",
+    "--extension granted --by A",
+    "--extension granted --reason B",
+    "--extension maybe --by A --reason B",
+    "--extension granted --by ' ' --reason B",
+    "--extension denied --by A --reason 'B\nRuling: extension granted'",
+  )
+  with_ruling_needed(() => {
+    expect run_command("rule c 2027-02-28 {options}").exit_code == 2
+    expect output_of("list c") == "2027-02-28  undetermined\n"
+  })
+}
+
+test "a ruling that's lost or edited leaves its day damaged" {
+  is_lost = each(true, false)
+  with_ruling_needed(() => {
+    _ = output_of(deny_sunday)
+    path = "c/statements/{sunday_corrected}"
+    if is_lost { remove_file(path) } else { edit_file(path, "denied", "granted") }
+    expect_damage(damage_to(sunday_corrected))
+  })
+}
+
+test "whatever fails, a ruling is made whole or not at all" {
+  with_ruling_needed(() => check_all_or_nothing(grant_sunday, reads: ["show c 2027-02-28"]))
+}
+
+test "a ruling takes turns with another ruling, or with a correction" {
+  other = each(grant_sunday, deny_sunday, correct_sunday)
+  with_ruling_needed(() => {
+    edit_file("c/court.json", `"sun"`, `"mon"`)
+    check_concurrent(grant_sunday, other, reads: ["show c 2027-02-28"])
+  })
+}
+
 // ## Disregarded probes
 
 const draft_tuesday = "draft c 2025-01-07"
@@ -688,6 +805,7 @@ fn dispute_over(file: Str) -> CommandResult {
 fn expect_damage(damaged: CommandResult) {
   expect output_of("issue c") == ""
   expect run_command(correct_sunday) == damaged
+  expect run_command(grant_sunday) == damaged
   expect run_command("show c 2027-02-28") == damaged
   expect run_command("list c") == CommandResult { ..damaged, stdout: "2027-02-28  DAMAGED\n" }
 }
