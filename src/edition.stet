@@ -83,7 +83,8 @@ pub fn Edition.original(date: Date, now: Moment, description: Str) -> Edition {
 pub fn Edition.corrected(self, grounds: Grounds, now: Moment, description: Str) -> Edition {
   claim result.date == @date and result.number == @number + 1
 
-  @next(grounds, now, "", description)
+  remark = if @ruling() is none { "" } else { "Lapsed: the ruling in correction {@number}\n" }
+  @next(grounds, now, remark, description)
 }
 
 pub fn Edition.ruled(self, ruling: Ruling, grounds: Grounds, now: Moment) -> Edition {

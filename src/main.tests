@@ -564,6 +564,29 @@ test "a ruling needs a decision, and a name and a reason of one line each" {
   })
 }
 
+test "a correction makes the ruling in force lapse, and it doesn't come back" {
+  with_ruling_needed(() => {
+    for command in [deny_sunday, grant_sunday] { _ = output_of(command) }
+    edit_file("c/court.json", "Example", "Eastern")
+    expect output_of(correct_sunday).contains("Reason: B\nLapsed: the ruling in correction 2\n\n")
+    expect output_of("list c") == "2027-02-28  undetermined (correction 3)\n"
+
+    edit_file("c/court.json", "Eastern", "Example")
+    expect output_of(correct_sunday).contains("Reason: B\n\n")
+    expect output_of("list c") == "2027-02-28  undetermined (correction 4)\n"
+    expect output_of(grant_sunday) == "2027-02-28  undetermined, extension granted (correction 5)\n"
+  })
+}
+
+test "a correction that would change nothing is refused, and the ruling stands" {
+  with_ruling_needed(() => {
+    line = output_of(grant_sunday)
+    expect run_command(correct_sunday)
+      == refusal("the statement for 2027-02-28 already agrees with court.json and the record")
+    expect output_of("list c") == line
+  })
+}
+
 test "a ruling that's lost or edited leaves its day damaged" {
   is_lost = each(true, false)
   with_ruling_needed(() => {
