@@ -98,14 +98,20 @@ fn Edition.next(self, grounds: Grounds, now: Moment, remark: Str, description: S
   Edition { date: @date, number: @number + 1, text }
 }
 
-// Returns none unless this is the day's original statement, and agrees with its digest.
+// Returns none unless this is the day's original statement, agrees with its digest and has no
+// ruling.
 pub fn Edition.read_original(contents: [u8], date: Date) -> Edition? {
-  Edition { date, number: 0, text: try verified(contents, original_title(date)) }
+  found = Edition { date, number: 0, text: try verified(contents, original_title(date)) }
+  if found.ruling() is none { found } else { none }
 }
 
 // Returns none unless this is the correction of this very edition, and agrees with its digest.
+// If it's a ruling, it also has to repeat this edition's undetermined description.
 pub fn Edition.read_correction(self, contents: [u8]) -> Edition? {
-  Edition { date: @date, number: @number + 1, text: try verified(contents, @next_title()) }
+  found = Edition { date: @date, number: @number + 1, text: try verified(contents, @next_title()) }
+  is_sound = found.ruling() is none
+    or (@finding() is :undetermined and found.description() == @description())
+  if is_sound { found } else { none }
 }
 
 fn verified(contents: [u8], title: Str) -> Str? {

@@ -50,3 +50,19 @@ test "a name, a reason or a description that quotes a ruling doesn't make one" {
   expect first.ruling() is none
   expect first.ruled(:denied, grounds, Moment.epoch()).ruling() == :denied
 }
+
+test "a good digest doesn't make a ruling of an original, a new description or another finding" {
+  (date, now) = (sample().date, Moment.epoch())
+  grounds = Grounds { by: "A", reason: "B" }
+  remark = "Ruling: extension granted\n"
+  as_original = compose(original_title(date), now, remark, sample().description())
+  expect Edition.read_original(as_original, date) is none
+
+  reworded = sample().next(grounds, now, remark, "Court: Quebec\nFinding: undetermined\n")
+  expect sample().read_correction(reworded.text) is none
+
+  words = each("may qualify", "does not qualify", "court closed")
+  decided = Edition.original(date, now, "Finding: {words}\n")
+  overruled = decided.next(grounds, now, remark, decided.description())
+  expect decided.read_correction(overruled.text) is none
+}
