@@ -3,7 +3,6 @@
 import codec
 import json
 import sha256
-import time
 import server/scenarios {
   CommandResult, check_all_or_nothing, check_concurrent, main_host, move_clock, read_file,
   remove_file, wait, run_command, write_file,
@@ -11,42 +10,13 @@ import server/scenarios {
 import ./edition { Edition }
 import ./evidence
 import ./samples { court_json, court_json_with, date_of, friday_checks, moment_of }
+import ./scenes { damage_to, edit_file, output_of, refusal, text_of, with_folder }
 
 with scenarios
-
-// Runs a scene in which the folder c has these settings and checks.
-fn with_folder(settings: Str, checks: [evidence.Check], scene: fn()) {
-  var logs = Map<Text, Text>()
-  for check in checks {
-    logs.get_or_insert("c/checks/{time.date(check.at)}.jsonl", "").add("{json.encode(check)}\n")
-  }
-
-  var files: List<(Str, [u8])> = [("c/court.json", settings.bytes)]
-  for path, lines in logs { files.push((path, lines.bytes)) }
-  scenarios.run(main, autostart: false, files: files, scene)
-}
 
 // Runs a scene in which the folder c has a record of Friday 2027-02-26, by two probes.
 fn with_record(scene: fn()) {
   with_folder(court_json, friday_checks(["east", "west"]), scene)
-}
-
-fn text_of(path: Str) -> Text { read_file(path) else panic("the file is there") }
-
-fn edit_file(path: Str, written: Str, replacement: Str) {
-  text = text_of(path)
-  expect text.contains(written)
-  write_file(path, text.replace(written, replacement))
-}
-
-fn output_of(arguments: Str) -> Text {
-  result = run_command(arguments)
-  expect result.exit_code == 0
-  result.stdout
-}
-
-fn refusal(message: Str) -> CommandResult {
-  CommandResult { exit_code: 1, stderr: "witness: {message}\n" }
 }
 
 // ## Drafts
@@ -814,10 +784,6 @@ test "the other refusals come before a mistyped probe" {
 
 const sunday = "2027-02-28.txt"
 const sunday_corrected = "2027-02-28.correction-1.txt"
-
-fn damage_to(file: Str) -> CommandResult {
-  CommandResult { exit_code: 4, stderr: "witness: {file} isn't as it was issued\n" }
-}
 
 fn dispute_over(file: Str) -> CommandResult {
   message = "{file} and its copy differ, and either could be the one that was issued"

@@ -1,0 +1,40 @@
+// Helpers for the tests that run the real main on a simulated machine.
+import json
+import time
+import server/scenarios { CommandResult, read_file, run_command, write_file }
+import ./evidence
+import ./main
+
+// Runs a scene in which the folder c has these settings and checks.
+pub fn with_folder(settings: Str, checks: [evidence.Check], scene: fn()) {
+  var logs = Map<Text, Text>()
+  for check in checks {
+    logs.get_or_insert("c/checks/{time.date(check.at)}.jsonl", "").add("{json.encode(check)}\n")
+  }
+
+  var files: List<(Str, [u8])> = [("c/court.json", settings.bytes)]
+  for path, lines in logs { files.push((path, lines.bytes)) }
+  scenarios.run(main.main, autostart: false, files: files, scene)
+}
+
+pub fn text_of(path: Str) -> Text { read_file(path) else panic("the file is there") }
+
+pub fn edit_file(path: Str, written: Str, replacement: Str) {
+  text = text_of(path)
+  expect text.contains(written)
+  write_file(path, text.replace(written, replacement))
+}
+
+pub fn output_of(arguments: Str) -> Text {
+  result = run_command(arguments)
+  expect result.exit_code == 0
+  result.stdout
+}
+
+pub fn refusal(message: Str) -> CommandResult {
+  CommandResult { exit_code: 1, stderr: "witness: {message}\n" }
+}
+
+pub fn damage_to(file: Str) -> CommandResult {
+  CommandResult { exit_code: 4, stderr: "witness: {file} isn't as it was issued\n" }
+}
