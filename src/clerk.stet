@@ -4,6 +4,7 @@ import json
 import time { Date }
 import ./archive { Archive }
 import ./court { Court }
+import ./deadline { Deadline }
 import ./edition { Edition, Grounds, Ruling }
 import ./finding { Finding }
 import ./record
@@ -34,6 +35,7 @@ pub type Refusal =
   | nothing_to_correct(Date)
   | not_undetermined(Date, Finding)
   | already_ruled(Date, Ruling)
+  | no_deadline(Date)
   | already_watching
 
 pub Refusal is Shown {
@@ -49,6 +51,7 @@ pub Refusal is Shown {
         "the statement for {date} already agrees with court.json and the record"
       :not_undetermined(date, found) => "{date} isn't undetermined: {found.words}"
       :already_ruled(date, ruling) => "{date} already has that ruling: {ruling.words}"
+      :no_deadline(due) => "no day from {due} on could be the deadline"
     }
   }
 }
@@ -206,4 +209,11 @@ pub fn rule(folder: Path, date: Date, ruling: Ruling, grounds: Grounds) -> Text 
   correction = latest.ruled(ruling, grounds, Clock.now())
   statements.add(correction)
   correction.summary().text()
+}
+
+pub fn find_deadline(folder: Path, due: Date) -> Deadline {
+  settings = read_court(folder)
+  if due < settings.first_day { fail Refusal.before_first_day(settings.first_day) }
+
+  deadline.walk(settings, Archive.open(folder), due) else fail Refusal.no_deadline(due)
 }

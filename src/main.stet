@@ -80,6 +80,7 @@ type Command =
   | correct(folder: cli.File, date: Date, Correct)
   // grant or deny an extension for an undetermined day, as a numbered correction
   | rule(folder: cli.File, date: Date, Rule)
+  | deadline(folder: cli.File, date: Date)  // give the deadline for a filing that was due on DATE
   | check(Check)  // on a probe: try to file at COURT_URL, as COURT_USER with COURT_PASSWORD
 
 data Watch {
@@ -156,6 +157,7 @@ fn run(command: Command) -> u8 {
     :rule(folder, date, Rule { extension, by, reason }) => {
       print(clerk.rule(folder.path(), date, extension, Grounds { by, reason }))
     }
+    :deadline(folder, due) => io.write_stdout(clerk.find_deadline(folder.path(), due).report())
     :check(options) => {
       account = filing.Account.from_environment() catch e {
         fail clerk.BadSettings { problem: "{e}" }

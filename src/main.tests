@@ -141,6 +141,7 @@ test "no command takes a mistyped folder for a court's" {
     "show {folder} 2027-02-28",
     "correct {folder} 2027-02-28 --by A --reason B",
     "rule {folder} 2027-02-28 --extension granted --by A --reason B",
+    "deadline {folder} 2027-02-28",
   )
   with_one_day(() => {
     _ = output_of("issue c")

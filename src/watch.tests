@@ -235,6 +235,18 @@ test "a second witness in the same folder is refused" {
   })
 }
 
+test "a clerk can rule and give a deadline while the watch runs" {
+  with_witness(witness => {
+    wait(1s)
+    expect run_command("deadline c 2027-02-26").stdout.ends_with("2027-02-26, pending a ruling\n")
+    expect run_command("rule c 2027-02-26 --extension granted --by A --reason B").exit_code == 0
+
+    wait(2m)
+    expect run_command("deadline c 2027-02-26").stdout.ends_with("03-01, pending its statement\n")
+    expect witness.exit_code() is none
+  })
+}
+
 // A long wait otherwise moves the clock in jumps, which the witness takes for its own downtime.
 const every_second = 3600
 

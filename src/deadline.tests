@@ -1,0 +1,204 @@
+// These tests run the real main, at a court whose first day is Friday 2025-01-17.
+import server/scenarios { main_host, move_clock, remove_file, run_command, write_file }
+import ./evidence { Check, Outcome }
+import ./samples { moment_of }
+import ./scenes { damage_to, edit_file, output_of, refusal, with_folder }
+
+with scenarios
+
+const holiday = `"holidays": ["2025-01-20"]`
+
+fn court_with(settings: Str) -> Text {
+  """
+    \{"name": "Example Court", "time_zone": "America/New_York", "first_day": "2025-01-17",
+    "thresholds": [\{"from": "23:00", "until": "23:05", "seconds": 120}],
+    "probes": ["east", "north"], "required_probes": 2, {settings}}
+    """
+}
+
+fn set_court(settings: Str) { write_file("c/court.json", court_with(settings)) }
+
+fn without_east(day: Int) -> Text {
+  "\"disregard\": [\{\"probe\": \"east\", \"date\": \"2025-01-{day}\"}]"
+}
+
+// Both probes check three times from 23:00 to 23:05.
+fn checks_on(day: Int, outcome: Outcome) -> List<Check> {
+  step: evidence.Step? = if outcome is :failed { :upload } else { none }
+  var checks = List<Check>()
+  for number in 0..3 {
+    at = moment_of("2025-01-{day}T23:00:00-05:00") + 150s * number
+    for probe in ["east", "north"] {
+      checks.push(Check { at, probe, outcome, step, shift: "{day}", number })
+    }
+  }
+
+  checks
+}
+
+// Runs a scene in which there are checks, but no statements yet.
+fn with_january(scene: fn()) {
+  outages = checks_on(17, :failed) + checks_on(20, :failed)
+  checks = outages + checks_on(21, :inconclusive) + checks_on(22, :passed)
+  with_folder(court_with(holiday), checks, scene)
+}
+
+fn run_at(moment: Str, command: Str) {
+  move_clock(moment_of(moment) - Clock.now())
+  _ = output_of(command)
+}
+
+// The digests are those of the owner's examples, so these tests have the very same texts.
+fn expect_digest(day: Int, digest: Str) {
+  expect output_of("show c 2025-01-{day}").ends_with("{digest}\n")
+}
+
+// Friday is issued as undetermined, and corrected to "may qualify".
+fn issue_through(last_day: Int) {
+  set_court("{holiday}, {without_east(17)}")
+  run_at("2025-01-18T05:06:00Z", "issue c")
+  set_court(holiday)
+  run_at(
+    "2025-01-18T10:06:00Z",
+    "correct c 2025-01-17 --by 'A. Clerk' --reason 'East was sound after all'",
+  )
+  expect_digest(17, "2e22776b987d5a0433e06778c16e2f68afc25c788b771dd3bf7c2a591f4fe879")
+  for day in 18..=last_day { run_at("2025-01-{day + 1}T05:06:00Z", "issue c") }
+}
+
+fn ruling_on(day: Int, extension: Str, reason: Str) -> Text {
+  "rule c 2025-01-{day} --extension {extension} --by 'A. Clerk' --reason \"{reason}\""
+}
+
+const long_weekend = """
+  2025-01-17  may qualify (correction 1)
+  2025-01-18  court closed
+  2025-01-19  court closed
+  2025-01-20  court closed
+  """
+
+test "a request goes from its due date, through a ruling, to its deadline" {
+  with_january(() => {
+    issue_through(22)
+    expect_digest(22, "4f5283d8bd6cf8e1368eb87756c1034c59d1392481b88aa42b3be6abd4b8b30e")
+    expect output_of("deadline c 2025-01-17") == """
+      {long_weekend}
+      2025-01-21  undetermined
+      Deadline supported: Tuesday 2025-01-21, pending a ruling
+
+      """
+
+    denied = "2025-01-21  undetermined, extension denied (correction 1)\n"
+    expect output_of(ruling_on(21, "denied", "No outage was shown")) == denied
+    expect output_of("deadline c 2025-01-21") == "{denied}Deadline supported: Tuesday 2025-01-21\n"
+
+    expect output_of(ruling_on(21, "granted", "The court's own notice"))
+      == "2025-01-21  undetermined, extension granted (correction 2)\n"
+    expect run_command(ruling_on(22, "granted", "Counsel asked"))
+      == refusal("2025-01-22 isn't undetermined: does not qualify")
+    expect run_command(ruling_on(17, "denied", "Counsel objected"))
+      == refusal("2025-01-17 isn't undetermined: may qualify")
+    expect output_of("deadline c 2025-01-17") == """
+      {long_weekend}
+      2025-01-21  undetermined, extension granted (correction 2)
+      2025-01-22  does not qualify
+      Deadline supported: Wednesday 2025-01-22
+
+      """
+  })
+}
+
+test "a day with no statement goes by the calendar, and never by its checks" {
+  with_january(() => {
+    issue_through(18)
+    set_court(`"holidays": []`)
+    expect output_of("deadline c 2025-01-17") == """
+      2025-01-17  may qualify (correction 1)
+      2025-01-18  court closed
+      2025-01-19  NOT ISSUED, court closed
+      2025-01-20  NOT ISSUED
+      Deadline supported: Monday 2025-01-20, pending its statement
+
+      """
+  })
+}
+
+test "a day whose ruling has lapsed is pending again, even if it has since become a holiday" {
+  with_january(() => {
+    edit_file("c/court.json", "2025-01-17", "2025-01-21")
+    run_at("2025-01-22T05:06:00Z", "issue c")
+    run_at("2025-01-22T10:06:00Z", ruling_on(21, "granted", "The court's own notice"))
+    set_court(without_east(21))
+    run_at(
+      "2025-01-22T15:06:00Z",
+      "correct c 2025-01-21 --by 'A. Clerk' --reason 'East was faulty'",
+    )
+    expect_digest(21, "2858183f21d189e35d68eabcec328a03743f14063ed58d966f2bec0bc779a08b")
+
+    set_court(`"holidays": ["2025-01-20", "2025-01-21"], ` + without_east(21))
+    expect output_of("deadline c 2025-01-20") == """
+      2025-01-20  NOT ISSUED, court closed
+      2025-01-21  undetermined (correction 2)
+      Deadline supported: Tuesday 2025-01-21, pending a ruling
+
+      """
+  })
+}
+
+test "a due date may be in the future, but not before the first day" {
+  with_january(() => {
+    expect output_of("deadline c 2028-12-31") == """
+      2028-12-31  NOT ISSUED, court closed
+      2029-01-01  NOT ISSUED
+      Deadline supported: Monday 2029-01-01, pending its statement
+
+      """
+    expect run_command("deadline c 2025-01-16") == refusal("statements begin on 2025-01-17")
+    expect run_command("deadline c 2025-02-30").exit_code == 2
+  })
+}
+
+fn expect_no_deadline(due: Str) {
+  expect run_command("deadline c {due}") == refusal("no day from {due} on could be the deadline")
+}
+
+test "at a court that's never open, only an issued day can be a deadline" {
+  with_january(() => {
+    set_court(`"open_on": []`)
+    expect_no_deadline("2025-01-17")
+
+    write_file("c/court.json", court_with(holiday).replace("2025-01-17", "2025-01-21"))
+    run_at("2025-01-22T05:06:00Z", "issue c")
+    set_court(`"open_on": []`)
+    expect output_of("deadline c 2025-01-17").ends_with("Tuesday 2025-01-21, pending a ruling\n")
+    expect_no_deadline("2025-01-22")
+
+    _ = output_of(ruling_on(21, "granted", "A notice"))
+    expect_no_deadline("2025-01-17")
+  })
+}
+
+test "the last date of all can be a deadline, but can't be passed over" {
+  with_january(() => {
+    expect output_of("deadline c 9999-12-31")
+      .ends_with("Friday 9999-12-31, pending its statement\n")
+    set_court(`"holidays": ["9999-12-31"]`)
+    expect_no_deadline("9999-12-31")
+  })
+}
+
+test "a damaged or unreadable day fails just the walks that reach it, and they print nothing" {
+  with_january(() => {
+    issue_through(22)
+    edit_file("c/statements/2025-01-22.txt", "does not qualify", "may qualify")
+    remove_file("c/statements/2025-01-18.txt")
+    expect run_command("deadline c 2025-01-17") == damage_to("2025-01-18.txt")
+    expect run_command("deadline c 2025-01-22") == damage_to("2025-01-22.txt")
+    expect run_command("deadline c 2025-01-19").exit_code == 0
+
+    main_host().edit_disk(disk => disk.denied.push("c/statements/2025-01-20.txt"))
+    result = run_command("deadline c 2025-01-19")
+    expect result.exit_code == 3 and result.stdout == ""
+    expect run_command("deadline c 2025-01-21").exit_code == 0
+  })
+}
