@@ -202,3 +202,105 @@ test "a damaged or unreadable day fails just the walks that reach it, and they p
     expect run_command("deadline c 2025-01-21").exit_code == 0
   })
 }
+
+// ## A plain model
+// It's written from the rules in README.md and NOTES.md, and must share no code with the witness.
+
+type Workday = Int where 20 <= it <= 22
+type Settings = as_usual | east_disregarded | on_holiday
+type Action = issue | correct | grant | deny
+type History = List<(Workday, Settings, Action)> where it.size <= 12
+data InForce { made_under: Settings, number: Int, extension: Text? }
+
+// Each of these is a different description of its day.
+table finding_of(day: Int, settings: Settings) -> Str {
+  _  | :on_holiday => "court closed"
+  20 | :as_usual   => "may qualify"
+  22 | :as_usual   => "does not qualify"
+  _  | _           => "undetermined"
+}
+
+// Returns none if the action issues nothing.
+fn text_after(action: Action, day: Int, settings: Settings, before: InForce?) -> InForce? {
+  fresh = InForce { made_under: settings, number: 0, extension: none }
+  text = before else return if action is :issue { fresh } else { none }
+  if action is :issue { return none }
+  if action is :correct {
+    return if settings == text.made_under {
+      none
+    } else {
+      InForce { ..fresh, number: text.number + 1 }
+    }
+  }
+
+  extension: Text = if action is :grant { "granted" } else { "denied" }
+  if finding_of(day, text.made_under) != "undetermined" or text.extension == extension {
+    return none
+  }
+
+  InForce { ..text, number: text.number + 1, extension }
+}
+
+fn model_deadline(texts: Map<Int, InForce>, due: Int, closed: [Int]) -> Text {
+  var words: Text = if closed.has(due) { "NOT ISSUED, court closed" } else { "NOT ISSUED" }
+  var remark = ""
+  if texts.get(due) is some(text) {
+    words = finding_of(due, text.made_under)
+    if text.extension is some(extension) { words += ", extension {extension}" }
+    if text.number > 0 { remark = " (correction {text.number})" }
+  }
+
+  weekday = ["Sunday", "Monday", "Tuesday", "Wednesday", "Thursday"][due - 19]
+  supported = "Deadline supported: {weekday} 2025-01-{due}"
+  "2025-01-{due}  {words}{remark}\n" + match words {
+    "does not qualify" | "undetermined, extension denied" => "{supported}\n"
+    "undetermined" => "{supported}, pending a ruling\n"
+    "NOT ISSUED" => "{supported}, pending its statement\n"
+    else => model_deadline(texts, due + 1, closed)
+  }
+}
+
+// Makes this the only day that's due, and returns whether the action issued anything.
+fn perform(action: Action, day: Int, settings: Settings) -> Bool {
+  set_court(match settings {
+    :as_usual => `"holidays": []`
+    :east_disregarded => without_east(day)
+    :on_holiday => "\"holidays\": [\"2025-01-{day}\"]"
+  })
+
+  edit_file("c/court.json", "2025-01-17", "2025-01-{day}")
+  move_clock(moment_of("2025-01-{day + 1}T12:00:00Z") - Clock.now())
+  command = match action {
+    :issue => "issue c"
+    :correct => "correct c 2025-01-{day} --by A --reason B"
+    :grant => ruling_on(day, "granted", "B")
+    :deny => ruling_on(day, "denied", "B")
+  }
+
+  run_command(command).stdout != ""
+}
+
+test "after any history, every deadline agrees with a plain model" (
+  issued: [Settings?; 3],
+  later: History,
+  closed_day: Workday,
+) {
+  var history = List<(Workday, Settings, Action)>()
+  for index, settings in issued {
+    if settings is some(chosen) { history.push((20 + index, chosen, :issue)) }
+  }
+
+  with_january(() => {
+    var texts = Map<Int, InForce>()
+    for (day, settings, action) in history + later {
+      next = text_after(action, day, settings, texts.get(day))
+      expect perform(action, day, settings) == (next is not none)
+      if next is some(text) { texts[day] = text }
+    }
+
+    set_court("\"holidays\": [\"2025-01-{closed_day}\"]")
+    for due in 19..=23 {
+      expect output_of("deadline c 2025-01-{due}") == model_deadline(texts, due, [19, closed_day])
+    }
+  })
+}
