@@ -197,6 +197,8 @@ pub fn correct(folder: Path, date: Date, grounds: Grounds) -> Text {
 // Issues the clerk's ruling on an undetermined day as its next correction, and returns the day's
 // line in the list. Like a correction, it's safe to repeat.
 pub fn rule(folder: Path, date: Date, ruling: Ruling, grounds: Grounds) -> Text {
+  claim never uses record.checks_near
+
   settings = read_court(folder)
   _lock = archive.lock(folder)
   var statements = Archive.open(folder)

@@ -88,6 +88,14 @@ pub fn Edition.corrected(self, grounds: Grounds, now: Moment, description: Str) 
 }
 
 pub fn Edition.ruled(self, ruling: Ruling, grounds: Grounds, now: Moment) -> Edition {
+  proved require @finding() is :undetermined and @ruling() != ruling
+  claim result.date == @date and result.number == @number + 1
+
+  // No period, figure or finding is changed.
+  claim last compose(_, _, _, description) returned text
+    and description == @description()
+    and result.text == text
+
   @next(grounds, now, "{ruling_label}{ruling.words}\n", @description())
 }
 
@@ -101,6 +109,8 @@ fn Edition.next(self, grounds: Grounds, now: Moment, remark: Str, description: S
 // Returns none unless this is the day's original statement, agrees with its digest and has no
 // ruling.
 pub fn Edition.read_original(contents: [u8], date: Date) -> Edition? {
+  claim if result is some(original) { original.ruling() is none }
+
   found = Edition { date, number: 0, text: try verified(contents, original_title(date)) }
   if found.ruling() is none { found } else { none }
 }
@@ -108,6 +118,10 @@ pub fn Edition.read_original(contents: [u8], date: Date) -> Edition? {
 // Returns none unless this is the correction of this very edition, and agrees with its digest.
 // If it's a ruling, it also has to repeat this edition's undetermined description.
 pub fn Edition.read_correction(self, contents: [u8]) -> Edition? {
+  claim if result is some(next) and next.ruling() is not none {
+    @finding() is :undetermined and next.description() == @description()
+  }
+
   found = Edition { date: @date, number: @number + 1, text: try verified(contents, @next_title()) }
   is_sound = found.ruling() is none
     or (@finding() is :undetermined and found.description() == @description())

@@ -33,6 +33,8 @@ claim never uses files except [
 // Only a clerk's `correct` gives an issued day another description. The watch never does.
 claim never uses edition.Edition.corrected except [clerk.correct]
 
+claim never uses edition.Edition.ruled except [clerk.rule]
+
 // No statement or correction is issued while checks that bear on its day may still come in.
 claim before archive.Archive.add(_, issued) {
   last clerk.is_settled(_, date, _) returned true and date == issued.date
@@ -145,6 +147,11 @@ fn issue(folder: Path) -> u8 {
 }
 
 fn run(command: Command) -> u8 {
+  // A ruling is only made when a clerk asks for it, and for the day and decision that they gave.
+  claim before edition.Edition.ruled(latest, ruling, _, _) {
+    command is :rule(_, date, asked) and latest.date == date and ruling == asked.extension
+  }
+
   match command {
     :watch(folder, options) => watch_until_signal(folder.path(), options.via)
     :draft(folder, date) => io.write_stdout(clerk.draft(folder.path(), date))
