@@ -214,6 +214,9 @@ pub fn rule(folder: Path, date: Date, ruling: Ruling, grounds: Grounds) -> Text 
 }
 
 pub fn find_deadline(folder: Path, due: Date) -> Deadline {
+  // It changes nothing, and takes no lock that a watch could hold.
+  claim never uses files except [files.read, io.sync]
+
   settings = read_court(folder)
   if due < settings.first_day { fail Refusal.before_first_day(settings.first_day) }
 

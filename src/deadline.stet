@@ -43,16 +43,54 @@ fn Day.move(self) -> Move {
   }
 }
 
+spec fn may_pass_over(day: Day) -> Bool {
+  match day.standing {
+    :issued(text) => text.finding is :may_qualify | :court_closed
+      or (text.finding is :undetermined and text.ruling is some(:granted))
+    :unissued(is_open) => not is_open
+  }
+}
+
+spec fn is_undecided(day: Day) -> Bool {
+  day.standing is :issued(text) and text.finding is :undetermined and text.ruling is none
+}
+
 // The days that the walk passed over, and the one that stopped it.
 pub type Deadline { passed: List<Day>, day: Day, stop: Stop }
+  claim (every each in @passed { may_pass_over(each) }) and not may_pass_over(@day)
+  claim (@stop is :needs_ruling) == is_undecided(@day)
+  claim (@stop is :needs_statement) == (@day.standing is :unissued(_))
 
 pub fn Deadline.report(self) -> Text {
+  // Nobody is given a date as final while its day has yet to be decided.
+  claim if is_undecided(@day) { result.ends_with(", pending a ruling\n") }
+  claim if @day.standing is :unissued(_) { result.ends_with(", pending its statement\n") }
+
   lines = (@passed + [@day]).map(day => "{day}\n").join("")
   named = zone.format("%A %F", @day.date.start_of_day())
   "{lines}Deadline supported: {named}{@stop.remark}\n"
 }
 
+// An issued day goes by its own latest text, and only a day with none goes by the calendar.
+spec fn is_current(day: Day, settings: Court, statements: Archive) -> Bool {
+  match day.standing {
+    :issued(text) => text.date == day.date and text.number + 1 == statements.next_number(day.date)
+    :unissued(is_open) => not statements.has(day.date) and is_open == settings.is_open(day.date)
+  }
+}
+
 fn read_day(settings: Court, statements: Archive, date: Date) -> Day {
+  claim if succeeds {
+    result.date == date and is_current(result, settings, statements)
+  }
+
+  claim if succeeds and result.standing is :issued(text) {
+    last Archive.editions returned found
+      and found.last() is some(latest)
+      and text.finding == latest.finding()
+      and text.ruling == latest.ruling()
+  }
+
   editions = statements.editions(date)
   match editions.last() {
     some(latest) => Day { date, standing: :issued(latest.summary()) }
@@ -62,11 +100,24 @@ fn read_day(settings: Court, statements: Archive, date: Date) -> Day {
 
 // Returns none if no day would ever stop the walk.
 pub fn walk(settings: Court, statements: Archive, due: Date) -> Deadline? {
+  // It begins on the due date itself, and skips no day.
+  claim if succeeds and result is some(found) {
+    every index, day in found.passed + [found.day] {
+      day.date.day_number() == due.day_number() + index and is_current(day, settings, statements)
+    }
+  }
+
+  // A damaged day is never taken for one with no statement.
+  claim if succeeds { Archive.editions never failed }
+
   last_issued = statements.dates().last()
   var passed = List<Day>(), date = due
 
   // At a court that's never open, only an issued day can stop it.
   while not settings.open_on.is_empty() or (last_issued is some(last) and date <= last) {
+    invariant date.day_number() == due.day_number() + passed.size
+    invariant every index, each in passed { each.date.day_number() == due.day_number() + index }
+
     day = read_day(settings, statements, date)
     if day.move() is :stop(stop) { return Deadline { passed, day, stop } }
 
