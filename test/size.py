@@ -43,3 +43,14 @@ pathlib.Path("court/court.json").write_text(json.dumps(settings))
 assert f"{busy_day}  may qualify\n" in timed("list", "court")
 timed("correct", "court", str(busy_day), "--by", "A. Clerk", "--reason", "It takes more than 8 hours")
 assert f"{busy_day}  undetermined (correction 1)\n" in timed("list", "court")
+
+ruled = f"{busy_day}  undetermined, extension granted (correction 2)\n"
+assert timed("rule", "court", str(busy_day), "--extension", "granted", "--by", "A. Clerk", "--reason", "A notice") == ruled
+
+# If the court is never open, a walk from the earliest first day goes on until the first statement.
+issued_from = datetime.date.fromisoformat(settings["first_day"])
+pathlib.Path("court/court.json").write_text(json.dumps({**settings, "first_day": "1970-01-01", "open_on": []}))
+*days, supported = timed("deadline", "court", "1970-01-01").splitlines()
+assert len(days) == (issued_from - datetime.date(1970, 1, 1)).days + 1
+assert supported == f"Deadline supported: {issued_from:%A %F}, pending a ruling"
+assert timed("deadline", "court", str(busy_day)).startswith(ruled)
