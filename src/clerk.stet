@@ -89,6 +89,8 @@ pub fn draft(folder: Path, date: Date?) -> Text {
 const seconds_to_record = 60
 
 fn is_settled(settings: Court, date: Date, now: Moment) -> Bool {
+  if date.plus_days(1) is none { return false }  // No date follows 9999-12-31, so it's never over.
+
   wait = settings.timing.max_gap + settings.timing.probe_timeout + seconds_to_record
   now.seconds() >= settings.day(date).span.end + wait
 }

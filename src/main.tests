@@ -512,6 +512,16 @@ test "a ruling waits for its day to be due, by the settings as they are now" {
   })
 }
 
+test "a statement for the last date of all is never due for a ruling or a correction" {
+  command = each(grant_sunday, correct_sunday).replace("2027-02-28", "9999-12-31")
+  with_one_day(() => {
+    early = Edition.original(date_of("9999-12-31"), Clock.now(), "Finding: undetermined\n")
+    write_file("c/statements/9999-12-31.txt", early.text)
+    expect run_command(command)
+      == refusal("by court.json, the checks for 9999-12-31 aren't all in yet")
+  })
+}
+
 test "a ruling isn't affected by a new calendar, unreadable checks or a mistyped probe" {
   with_ruling_needed(() => {
     edit_file("c/court.json", `["sun"]`, "[], \"disregard\": [{entry("East", "2027-02-28")}]")
