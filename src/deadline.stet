@@ -115,6 +115,7 @@ pub fn walk(settings: Court, statements: Archive, due: Date) -> Deadline? {
 
   // At a court that's never open, only an issued day can stop it.
   while not settings.open_on.is_empty() or (last_issued is some(last) and date <= last) {
+    // `passed` has each day from `due` up to `date`, in order.
     invariant date.day_number() == due.day_number() + passed.size
     invariant every index, each in passed { each.date.day_number() == due.day_number() + index }
 
