@@ -107,6 +107,13 @@ pub fn walk(settings: Court, statements: Archive, due: Date) -> Deadline? {
     }
   }
 
+  // Each day is judged just as it was read.
+  claim if succeeds and result is some(found) {
+    every day in found.passed + [found.day] {
+      any read_day returned given { given == day }
+    }
+  }
+
   // A damaged day is never taken for one with no statement.
   claim if succeeds { Archive.editions never failed }
 
