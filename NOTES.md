@@ -1,7 +1,13 @@
 # Notes
 
 ## Questions about the spec
-None is open. The owner has decided these:
+One is open:
+
+- **Should a notice say what's pending?** The ticket for `deadline --through` gives only `unchanged` and
+  `moves to`, and doesn't mention a day that's undecided or unissued. A bare line would post such a date
+  as final, against rule 9. So those lines end in `, pending a ruling` or `, pending its statement`.
+
+The owner has decided these:
 
 - **Which filing system?** The built-in check speaks a small HTTP API of its own, and a probe can run
   any other program that answers in the same way.
@@ -41,10 +47,14 @@ None is open. The owner has decided these:
    `disregard` entry for it. A ruling works nothing out, so neither stops one.
 8. A day that's held back never holds up another.
 9. A deadline passes over a day exactly when its text in force allows it, or it has no statement and
-   the court is closed. One that stops on an undecided or unissued day always says that it's pending.
+   the court is closed. One that stops on an undecided or unissued day always says that it's pending,
+   on a notice too.
 10. Only a clerk's `rule` makes a ruling, and only on an undetermined day. It never changes a period,
     a figure or a finding.
 11. A ruling counts only for the description that it was made on.
+12. Each due date in a notice's run has exactly one line, and gets the same day as `deadline` gives for
+    it alone.
+13. Making a notice changes nothing in the court's folder.
 
 ## Other rules
 - A second is working if it isn't unavailable and the required number of probes passed on both sides
@@ -87,6 +97,8 @@ None is open. The owner has decided these:
 - No day would ever stop a deadline's walk if `open_on` is empty and no issued day stops it, or if it
   passes over 9999-12-31.
 - `deadline` exits with 3 if it can't list the statements or their copies, or read a day that it reaches.
+- A notice reads court.json and lists the statements once, so a text that's issued while it's being made
+  shows in none of its lines. A bad `--through` is reported before anything in the folder.
 - A day whose statement or correction is lost is damaged until the file is put back. It's never issued
   again, and its earlier text doesn't come back into force.
 - A statement is issued once it's in statements/. If a crash or an older release left it with no copy,
