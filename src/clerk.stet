@@ -219,8 +219,33 @@ pub fn find_deadline(folder: Path, due: Date) -> Deadline {
   // It changes nothing, and takes no lock that a watch could hold.
   claim never uses files except [files.read, io.sync]
 
+  settings = read_court_covering(folder, due)
+  walk_from(settings, Archive.open(folder), due)
+}
+
+// Returns a line for each due date from `first` through `last`.
+pub fn make_notice(folder: Path, first: Date, last: Date) -> List<Text> {
+  claim never uses files except [files.read, io.sync]
+
+  settings = read_court_covering(folder, first)
+  statements = Archive.open(folder)
+  var found = walk_from(settings, statements, first), lines = List<Text>()
+  for due in first.through(last) {
+    // One walk answers for every due date that it reached, so a long closure is only read once.
+    if not found.reached(due) { found = walk_from(settings, statements, due) }
+    lines.push(found.notice_line(due))
+  }
+
+  lines
+}
+
+fn read_court_covering(folder: Path, due: Date) -> Court {
   settings = read_court(folder)
   if due < settings.first_day { fail Refusal.before_first_day(settings.first_day) }
 
-  deadline.walk(settings, Archive.open(folder), due) else fail Refusal.no_deadline(due)
+  settings
+}
+
+fn walk_from(settings: Court, statements: Archive, due: Date) -> Deadline {
+  deadline.walk(settings, statements, due) else fail Refusal.no_deadline(due)
 }

@@ -67,9 +67,20 @@ pub fn Deadline.report(self) -> Text {
   claim if @day.standing is :unissued(_) { result.ends_with(", pending its statement\n") }
 
   lines = (@passed + [@day]).map(day => "{day}\n").join("")
-  named = zone.format("%A %F", @day.date.start_of_day())
-  "{lines}Deadline supported: {named}{@stop.remark}\n"
+  "{lines}Deadline supported: {with_weekday(@day.date)}{@stop.remark}\n"
 }
+
+// Whether the walk came to this date. If so, a walk that began there would stop on the same day.
+pub fn Deadline.reached(self, date: Date) -> Bool {
+  (@passed.first() else @day).date <= date <= @day.date
+}
+
+pub fn Deadline.notice_line(self, due: Date) -> Text {
+  change = if due == @day.date { "unchanged" } else { "moves to {with_weekday(@day.date)}" }
+  "{due}  {change}{@stop.remark}\n"
+}
+
+fn with_weekday(date: Date) -> Text { zone.format("%A %F", date.start_of_day()) }
 
 // An issued day goes by its own latest text, and only a day with none goes by the calendar.
 spec fn is_current(day: Day, settings: Court, statements: Archive) -> Bool {

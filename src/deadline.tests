@@ -1,5 +1,7 @@
 // These tests run the real main, at a court whose first day is Friday 2025-01-17.
-import server/scenarios { main_host, move_clock, remove_file, run_command, write_file }
+import server/scenarios {
+  CommandResult, main_host, move_clock, remove_file, run_command, write_file,
+}
 import ./evidence { Check, Outcome }
 import ./samples { moment_of }
 import ./scenes { damage_to, edit_file, output_of, refusal, with_folder }
@@ -200,6 +202,130 @@ test "a damaged or unreadable day fails just the walks that reach it, and they p
     result = run_command("deadline c 2025-01-19")
     expect result.exit_code == 3 and result.stdout == ""
     expect run_command("deadline c 2025-01-21").exit_code == 0
+  })
+}
+
+// ## Notices
+
+// Runs a scene with the owner's statements for 2025-01-16 to 2025-01-24, of which the 19th has
+// none.
+fn with_nine_days(scene: fn()) {
+  settings = court_with(holiday).replace("2025-01-17", "2025-01-16")
+  outages = checks_on(17, :failed) + checks_on(23, :failed)
+  with_folder(settings, outages + checks_on(16, :passed) + checks_on(24, :passed), () => {
+    for day in [16, 17, 18, 20, 21, 22, 23, 24] {
+      write_file("c/court.json", settings.replace("2025-01-16", "2025-01-{day}"))
+      run_at("2025-01-{day + 1}T05:06:00Z", "issue c")
+    }
+
+    write_file("c/court.json", settings)
+    run_at("2025-01-22T15:00:00Z", ruling_on(21, "granted", "The help desk's log"))
+    run_at("2025-01-23T15:00:00Z", ruling_on(22, "denied", "The help desk's log"))
+    expect_digest(21, "a375b1eabf7e5a66e597bef40c9f8f3e714d1b9f38f6af32087d66d011b3f2df")
+    expect_digest(22, "a3736b3984a5add915ffff79f7c2f399835cb1f3b711c182c9bda386853cface")
+    expect_digest(24, "fd49af94a94648e017a08a670b1aa5d11f08f61bdd36aa062c7f5ef28e598478")
+    scene()
+  })
+}
+
+fn notice_for(first: Int, last: Int) -> Text {
+  "deadline c 2025-01-{first} --through 2025-01-{last}"
+}
+
+test "a notice has a line for each due date, and a walk may go on past the last" {
+  with_nine_days(() => {
+    expect output_of(notice_for(16, 24)) == """
+      2025-01-16  unchanged
+      2025-01-17  moves to Wednesday 2025-01-22
+      2025-01-18  moves to Wednesday 2025-01-22
+      2025-01-19  moves to Wednesday 2025-01-22
+      2025-01-20  moves to Wednesday 2025-01-22
+      2025-01-21  moves to Wednesday 2025-01-22
+      2025-01-22  unchanged
+      2025-01-23  moves to Friday 2025-01-24
+      2025-01-24  unchanged
+
+      """
+    expect output_of(notice_for(17, 17)) == "2025-01-17  moves to Wednesday 2025-01-22\n"
+    expect output_of(notice_for(22, 23))
+      == "2025-01-22  unchanged\n2025-01-23  moves to Friday 2025-01-24\n"
+    expect output_of("deadline c 2025-01-21") == """
+      2025-01-21  undetermined, extension granted (correction 1)
+      2025-01-22  undetermined, extension denied (correction 1)
+      Deadline supported: Wednesday 2025-01-22
+
+      """
+  })
+}
+
+test "a notice never gives an undecided or unissued day as final" {
+  with_january(() => {
+    issue_through(22)
+    expect output_of(notice_for(20, 25)) == """
+      2025-01-20  moves to Tuesday 2025-01-21, pending a ruling
+      2025-01-21  unchanged, pending a ruling
+      2025-01-22  unchanged
+      2025-01-23  unchanged, pending its statement
+      2025-01-24  unchanged, pending its statement
+      2025-01-25  moves to Monday 2025-01-27, pending its statement
+
+      """
+  })
+}
+
+test "a notice has to end on a date, and no earlier than it begins" {
+  with_nine_days(() => {
+    expect run_command(notice_for(17, 16))
+      == CommandResult { exit_code: 2, stderr: "witness: --through is before DATE (see --help)\n" }
+
+    for last in ["2025-02-30", "soon", "''", ""] {
+      result = run_command("deadline c 2025-01-17 --through {last}")
+      expect result.exit_code == 2 and result.stdout == ""
+    }
+  })
+}
+
+test "a notice fails as its earliest failing due date does, and prints nothing" {
+  with_nine_days(() => {
+    expect run_command(notice_for(15, 17)) == refusal("statements begin on 2025-01-16")
+
+    edit_file("c/court.json", holiday, `"open_on": []`)
+    expect run_command(notice_for(22, 27))
+      == refusal("no day from 2025-01-25 on could be the deadline")
+
+    edit_file("c/statements/2025-01-24.txt", "does not qualify", "may qualify")
+    expect run_command(notice_for(22, 23)) == damage_to("2025-01-24.txt")
+    expect run_command(notice_for(22, 27)) == damage_to("2025-01-24.txt")
+    expect output_of(notice_for(21, 22))
+      == "2025-01-21  moves to Wednesday 2025-01-22\n2025-01-22  unchanged\n"
+
+    main_host().edit_disk(disk => disk.denied.push("c/statements/2025-01-18.txt"))
+    result = run_command(notice_for(16, 27))
+    expect result.exit_code == 3 and result.stdout == ""
+    expect result == run_command("deadline c 2025-01-17")
+    expect output_of(notice_for(19, 19)) == "2025-01-19  moves to Wednesday 2025-01-22\n"
+  })
+}
+
+test "a notice may end on the last date of all, unless that's passed over" {
+  with_january(() => {
+    command = "deadline c 9999-12-30 --through 9999-12-31"
+    expect output_of(command) == """
+      9999-12-30  unchanged, pending its statement
+      9999-12-31  unchanged, pending its statement
+
+      """
+    set_court(`"holidays": ["9999-12-31"]`)
+    expect run_command(command) == refusal("no day from 9999-12-31 on could be the deadline")
+  })
+}
+
+test "a notice changes nothing, even where a copy is missing" {
+  with_nine_days(() => {
+    remove_file("c/copies/2025-01-17.txt")
+    before = main_host().edit_disk(disk => (disk.files, disk.folders))
+    _ = output_of(notice_for(16, 27))
+    expect main_host().edit_disk(disk => (disk.files, disk.folders)) == before
   })
 }
 

@@ -82,7 +82,7 @@ type Command =
   | correct(folder: cli.File, date: Date, Correct)
   // grant or deny an extension for an undetermined day, as a numbered correction
   | rule(folder: cli.File, date: Date, Rule)
-  | deadline(folder: cli.File, date: Date)  // give the deadline for a filing that was due on DATE
+  | deadline(folder: cli.File, DueDates)  // give the deadline for a filing that was due on DATE
   | check(Check)  // on a probe: try to file at COURT_URL, as COURT_USER with COURT_PASSWORD
 
 data Watch {
@@ -110,7 +110,13 @@ data Rule {
   reason: Line,       // why
 }
 
+data DueDates {
+  date: Date,
+  through: Date?,  // print a notice instead, with a line for each due date from DATE through LAST
+} where date <= (through else date), "--through is before DATE"
+
 Command is cli.Cli
+DueDates is cli.Cli { date as "DATE", through as "--through LAST" }
 Watch is cli.Cli { via as "--via PROGRAM" }
 Check is cli.Cli
 Show is cli.Cli
@@ -164,7 +170,10 @@ fn run(command: Command) -> u8 {
     :rule(folder, date, Rule { extension, by, reason }) => {
       print(clerk.rule(folder.path(), date, extension, Grounds { by, reason }))
     }
-    :deadline(folder, due) => io.write_stdout(clerk.find_deadline(folder.path(), due).report())
+    :deadline(folder, DueDates { date, through }) => io.write_stdout(match through {
+      none => clerk.find_deadline(folder.path(), date).report()
+      some(last) => clerk.make_notice(folder.path(), date, last).join("")
+    })
     :check(options) => {
       account = filing.Account.from_environment() catch e {
         fail clerk.BadSettings { problem: "{e}" }

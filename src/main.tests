@@ -142,6 +142,7 @@ test "no command takes a mistyped folder for a court's" {
     "correct {folder} 2027-02-28 --by A --reason B",
     "rule {folder} 2027-02-28 --extension granted --by A --reason B",
     "deadline {folder} 2027-02-28",
+    "deadline {folder} 2027-02-28 --through 2027-03-01",
   )
   with_one_day(() => {
     _ = output_of("issue c")

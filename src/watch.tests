@@ -243,6 +243,8 @@ test "a clerk can rule and give a deadline while the watch runs" {
 
     wait(2m)
     expect run_command("deadline c 2027-02-26").stdout.ends_with("03-01, pending its statement\n")
+    expect run_command("deadline c 2027-02-26 --through 2027-02-26").stdout
+      == "2027-02-26  moves to Monday 2027-03-01, pending its statement\n"
     expect witness.exit_code() is none
   })
 }
