@@ -386,6 +386,22 @@ fn model_deadline(texts: Map<Int, InForce>, due: Int, closed: [Int]) -> Text {
   }
 }
 
+// Copies out the end of each due date's own answer, as the clerk used to by hand.
+fn model_notice(texts: Map<Int, InForce>, first: Int, last: Int, closed: [Int]) -> Text {
+  var notice = ""
+  for due in first..=last {
+    (_, ending) = model_deadline(texts, due, closed).cut_text("Deadline supported: ")
+    supported = ending else panic("every answer ends with a deadline")
+    (_, on_due_date) = supported.cut_text("2025-01-{due}")
+    notice += "2025-01-{due}  " + match on_due_date {
+      some(remark) => "unchanged{remark}"
+      none => "moves to {supported}"
+    }
+  }
+
+  notice
+}
+
 // Makes this the only day that's due, and returns whether the action issued anything.
 fn perform(action: Action, day: Int, settings: Settings) -> Bool {
   set_court(match settings {
@@ -406,7 +422,7 @@ fn perform(action: Action, day: Int, settings: Settings) -> Bool {
   run_command(command).stdout != ""
 }
 
-test "after any history, every deadline agrees with a plain model" (
+test "after any history, every deadline and notice agrees with a plain model" (
   issued: [Settings?; 3],
   later: History,
   closed_day: Workday,
@@ -427,6 +443,9 @@ test "after any history, every deadline agrees with a plain model" (
     set_court("\"holidays\": [\"2025-01-{closed_day}\"]")
     for due in 19..=23 {
       expect output_of("deadline c 2025-01-{due}") == model_deadline(texts, due, [19, closed_day])
+      for last in due..=23 {
+        expect output_of(notice_for(due, last)) == model_notice(texts, due, last, [19, closed_day])
+      }
     }
   })
 }
