@@ -128,11 +128,12 @@ pub fn walk(settings: Court, statements: Archive, due: Date) -> Deadline? {
   // A damaged day is never taken for one with no statement.
   claim if succeeds { Archive.editions never failed }
 
-  last_issued = statements.dates().last()
+  // At a court that's never open, only an issued day can stop it. Other courts skip the sorting of
+  // the dates, which a notice would repeat for each of its walks.
+  is_ever_open = not settings.open_on.is_empty()
+  last_issued = if is_ever_open { none } else { statements.dates().last() }
   var passed = List<Day>(), date = due
-
-  // At a court that's never open, only an issued day can stop it.
-  while not settings.open_on.is_empty() or (last_issued is some(last) and date <= last) {
+  while is_ever_open or (last_issued is some(last) and date <= last) {
     // `passed` has each day from `due` up to `date`, in order.
     invariant date.day_number() == due.day_number() + passed.size
     invariant every index, each in passed { each.date.day_number() == due.day_number() + index }

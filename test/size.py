@@ -54,3 +54,15 @@ pathlib.Path("court/court.json").write_text(json.dumps({**settings, "first_day":
 assert len(days) == (issued_from - datetime.date(1970, 1, 1)).days + 1
 assert supported == f"Deadline supported: {issued_from:%A %F}, pending a ruling"
 assert timed("deadline", "court", str(busy_day)).startswith(ruled)
+
+# Every due date before the first statement moves to it, and none may cost a long walk of its own.
+moved = [f"{day[:10]}  moves to {issued_from:%A %F}, pending a ruling" for day in days[:-1]]
+notice = timed("deadline", "court", "1970-01-01", "--through", str(issued_from))
+assert notice.splitlines() == [*moved, f"{issued_from}  unchanged, pending a ruling"]
+
+# The longest notice of all, at a court that's always open, has a walk for almost every line.
+pathlib.Path("court/court.json").write_text(json.dumps({**settings, "first_day": "1970-01-01"}))
+notice = timed("deadline", "court", "1970-01-01", "--through", "9999-12-31")
+assert notice.count("\n") == (datetime.date.max - datetime.date(1970, 1, 1)).days + 1
+assert notice.count("moves to") == 1 and f"{busy_day}  moves to " in notice
+assert notice.endswith("9999-12-31  unchanged, pending its statement\n")
