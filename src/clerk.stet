@@ -227,6 +227,21 @@ pub fn find_deadline(folder: Path, due: Date) -> Deadline {
 pub fn make_notice(folder: Path, first: Date, last: Date) -> List<Text> {
   claim never uses files except [files.read, io.sync]
 
+  // Each due date has exactly one line, in order.
+  claim if succeeds and first <= last { result.size == last.day_number() - first.day_number() + 1 }
+
+  claim if succeeds {
+    every index, line in result {
+      any Deadline.notice_line(_, due) returned given {
+        given == line and due.day_number() == first.day_number() + index
+      }
+    }
+  }
+
+  // Each line comes from a real walk, and a walk that fails is never left out.
+  claim before Deadline.notice_line(given, _) { last deadline.walk returned some(given) }
+  claim if succeeds { walk_from never failed }
+
   settings = read_court_covering(folder, first)
   statements = Archive.open(folder)
   var found = walk_from(settings, statements, first), lines = List<Text>()

@@ -58,6 +58,9 @@ spec fn is_undecided(day: Day) -> Bool {
 // The days that the walk passed over, and the one that stopped it.
 pub type Deadline { passed: List<Day>, day: Day, stop: Stop }
   claim (every each in @passed { may_pass_over(each) }) and not may_pass_over(@day)
+  claim every index, each in @passed {
+    each.date.day_number() + @passed.size == @day.date.day_number() + index
+  }
   claim (@stop is :needs_ruling) == is_undecided(@day)
   claim (@stop is :needs_statement) == (@day.standing is :unissued(_))
 
@@ -75,7 +78,33 @@ pub fn Deadline.reached(self, date: Date) -> Bool {
   (@passed.first() else @day).date <= date <= @day.date
 }
 
+// Two walks that read the same days alike end alike, if one began on a date that the other reached.
+pub proof fn stops_as_it_would_alone(shared: Deadline, alone: Deadline) {
+  require shared.reached((alone.passed.first() else alone.day).date)
+  require every one in shared.passed + [shared.day] {
+    every other in alone.passed + [alone.day] {
+      if one.date == other.date { one == other }
+    }
+  }
+
+  claim shared.day == alone.day and shared.stop == alone.stop
+
+  // Whichever stopped first would have stopped the other too.
+  spec ours = shared.passed + [shared.day]
+  spec theirs = alone.passed + [alone.day]
+  spec ahead = shared.day.date.day_number() - alone.day.date.day_number()
+  prove ours[shared.passed.size] == shared.day and theirs[alone.passed.size] == alone.day
+  prove if ahead >= 0 { ours[shared.passed.size - ahead].date == alone.day.date }
+  prove if ahead <= 0 { theirs[alone.passed.size + ahead].date == shared.day.date }
+}
+
 pub fn Deadline.notice_line(self, due: Date) -> Text {
+  proved require @reached(due)
+
+  // A notice never gives a date as final while its day has yet to be decided.
+  claim if is_undecided(@day) { result.ends_with(", pending a ruling\n") }
+  claim if @day.standing is :unissued(_) { result.ends_with(", pending its statement\n") }
+
   change = if due == @day.date { "unchanged" } else { "moves to {with_weekday(@day.date)}" }
   "{due}  {change}{@stop.remark}\n"
 }
