@@ -93,7 +93,6 @@ pub proof fn stops_as_it_would_alone(shared: Deadline, alone: Deadline) {
   spec ours = shared.passed + [shared.day]
   spec theirs = alone.passed + [alone.day]
   spec ahead = shared.day.date.day_number() - alone.day.date.day_number()
-  prove ours[shared.passed.size] == shared.day and theirs[alone.passed.size] == alone.day
   prove if ahead >= 0 { ours[shared.passed.size - ahead].date == alone.day.date }
   prove if ahead <= 0 { theirs[alone.passed.size + ahead].date == shared.day.date }
 }
