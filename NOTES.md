@@ -97,8 +97,8 @@ The owner has decided these:
 - No day would ever stop a deadline's walk if `open_on` is empty and no issued day stops it, or if it
   passes over 9999-12-31.
 - `deadline` exits with 3 if it can't list the statements or their copies, or read a day that it reaches.
-- A notice reads court.json and lists the statements once, so a text that's issued while it's being made
-  shows in none of its lines. A bad `--through` is reported before anything in the folder.
+- A notice reads court.json and lists the statements once, so a text that's issued after that shows in
+  none of its lines. A bad `--through` is reported before anything in the folder.
 - A day whose statement or correction is lost is damaged until the file is put back. It's never issued
   again, and its earlier text doesn't come back into force.
 - A statement is issued once it's in statements/. If a crash or an older release left it with no copy,
