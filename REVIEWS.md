@@ -64,3 +64,76 @@ Each of these follows README.md or NOTES.md, but could hurt a user. I saw each o
    the time that they share is unknown, with nothing in the log.
 8. **A threshold of 86,400 seconds can't be met on a 23-hour day.** A court that was down for all of
    2026-03-08 in New York got `does not qualify`.
+
+## 2027-01-08, of acd41ea
+Two more bugs, both in the check over HTTPS. The one above is still open. I looked where that review didn't:
+
+- **The clock,** as the watch alone saw it: set back by 0.4 s to an hour, and over midnight, set ahead by
+  1.5 s to six days, and starting in 1970. Also 27 hours at 200 times the speed, in 5 MB with no leak of files.
+- **A full disk:** 144 runs of `issue`, `correct` and `rule` with writes, syncs or renames set to fail or kill,
+  each then repeated. Also a watch whose log and record couldn't grow, and a full standard output.
+- **The check:** expired, future and untrusted certificates, client certificates, ciphers, TLS alerts, a delay
+  at each stage of a call, too few descriptors, odd URLs and passwords, and a release without its TLS helper.
+- **The rest:** 25 odd `--via` programs, 17 odd `court.json` files, `nohup`, and one court's folder in another's.
+
+I didn't try real ssh, a network file system, or a folder that several users share.
+
+**To see either bug,** copy test/connections.py to court.py, change `http://` to `https://`, and add this to
+its `Court`, with the bug's line in place of `pass`. With `pass`, the check passes.
+
+```python
+    def setup(self):
+        import ssl, time
+        tls = ssl.SSLContext(ssl.PROTOCOL_TLS_SERVER)
+        tls.load_cert_chain("cert.pem", "key.pem")
+        pass
+        self.request = tls.wrap_socket(self.request, server_side=True)
+        super().setup()
+```
+```sh
+openssl req -x509 -newkey rsa:2048 -nodes -keyout key.pem -out cert.pem -subj /CN=court \
+  -addext subjectAltName=IP:127.0.0.1 -addext basicConstraints=CA:FALSE
+SSL_CERT_FILE=$PWD/cert.pem PROGRAM=tmp/main python3 court.py
+```
+
+### Bug 1: a busy court is called down after 10 s of the check's 60
+**Input.** A working court that takes 12 s to get to each new connection: `time.sleep(12)`.
+
+**The right answer** is `passed`. README.md gives the calls 60 s (`--time-limit`), and names no other limit.
+curl signed in, uploaded and got the right receipt in 36 s. The check also passes in 36 s if the same delay
+comes just after the handshake.
+
+**What it did.** After 10.0 s it printed `{"outcome":"failed","step":"sign_in","note":"not sent, because its
+timeout, … ran out first"}`, even with `--time-limit 5m`. I ran a watch for 150 s with three probes,
+`required_probes` 2 and the threshold `{"seconds": 120}`. `draft` gave 0:02:12 `unavailable` and
+`Finding: may qualify`, and curl's filing was made during that outage.
+
+### Bug 2: a working court is called down if the probe lacks its cipher
+**Input.** A working court with older TLS settings:
+`tls.maximum_version = ssl.TLSVersion.TLSv1_2; tls.set_ciphers("AES256-GCM-SHA384")`. It's the same with only
+`ECDHE-RSA-AES128-SHA` or `ECDHE-RSA-AES256-SHA384`, or only the curve `secp521r1`. curl is served by all four.
+
+**The right answer** is `inconclusive`, if it can't be `passed`. The court answered, and turned the probe away
+for what the probe lacks. Rule 6 says that one that's "refused entry is never taken as evidence against the
+court". A refusal of the probe's TLS version, or for want of a client certificate, does give `inconclusive`.
+I don't take this for NOTES.md's "connection that's refused or dropped", which is meant for ordinary outages.
+
+**What it did.** It printed `{"outcome":"failed","step":"sign_in","note":"not sent, because the peer closed
+the connection first or rejected the TLS handshake. …"}`, as it also does for the TLS alert `access_denied`.
+A watch like bug 1's gave 0:02:20 `unavailable` and `Finding: may qualify`.
+
+### For the owner to decide
+I saw each of these too. They're numbered on from the list above.
+
+9. **A lower `max_gap` reaches back to days that were checked more slowly.** A court went from `check_every`
+   300 and `max_gap` 900 to the defaults. Correcting the court's name on an earlier day then made all 24 hours
+   unknown, and its final deadline pending, with no warning. Days that aren't yet issued lose their confirmed
+   outages in the same way. Should a day keep the timing that it was checked under?
+10. **`"time_zone": "EST"` is accepted, and is an hour out all summer.** An outage in New York from 23:10 to
+    23:40 on 2026-07-07 got `does not qualify` under README.md's thresholds. With `America/New_York`, it may
+    qualify. Should such names be refused?
+11. **A check of your own can lose its failures.** `"outcome": "failed"` counts as inconclusive with a step of its
+    own such as `payment`, with `sign-in` as statements spell it, or with a note that's `null`, a number or not
+    UTF-8. Its passes can still count, so nothing would show until an outage. Should the outcome be enough?
+12. **Another court's statement passes for this one's** if it's put in both folders, as from the wrong backup.
+    `deadline` gave a day that may qualify as final, and it doesn't print the court's name. README.md accepts this.
