@@ -9,6 +9,7 @@ import ./statement
 // The probes check on the minute. Minute 0 is 23:40 on Friday, and the record goes on past
 // midnight.
 const first_minute = 23 * 60 + 40
+const first_second = 60 * first_minute
 const midnight = 20
 const recorded_minutes = 24
 
@@ -20,11 +21,12 @@ data Minute { shift: Int, turns: List<Turn> }
 // The court goes up and down, and the probes mostly notice.
 fn draw_minutes(edit rng: random.Rng) -> List<Minute> {
   var minutes = List<Minute>(), shift = 0, is_down = rng.below(2) == 0
+  probe_count = 3 + rng.below(2)
   for _ in 0..recorded_minutes {
     if rng.below(12) == 0 { shift += 1 }
     if rng.below(6) == 0 { is_down = not is_down }
     var turns = List<Turn>()
-    for _ in 0..3 {
+    for _ in 0..probe_count {
       turns.push(match rng.below(16) {
         0..=3 => :skipped
         4 => :lost
@@ -80,24 +82,46 @@ fn speaks(minutes: [Minute], probe: Int, outcome: Outcome, max_gap: Int, now: In
     and (later - earlier) * 60 <= max_gap
 }
 
-fn state_of(minutes: [Minute], settings: Court, now: Int) -> Text {
+// Returns the state of each second from 23:40 to midnight.
+fn late_states(minutes: [Minute], checks: [Check], settings: Court) -> List<Text> {
+  (required, max_gap) = (settings.required_probes, settings.timing.max_gap)
   faulty = settings.disregard.filter(entry => entry.date.day == 26).map(entry => entry.probe)
-  trusted = [0, 1, 2].filter(probe => not faulty.has("p{probe}"))
-  for (outcome, state) in [(Outcome.failed, "unavailable"), (Outcome.passed, "working")] {
-    agreeing = trusted.count(probe => speaks(minutes, probe, outcome, settings.timing.max_gap, now))
-    if agreeing >= settings.required_probes { return state }
+  probes = [0, 1, 2, 3].filter(probe => checks.any(check => check.probe == "p{probe}"))
+  trusted = probes.filter(probe => not faulty.has("p{probe}"))
+  failures = checks
+    .filter(check => check.outcome is :failed and not faulty.has(check.probe))
+    .map(check => second_of(check) - first_second)
+
+  var states = List<Text>()
+  for now in 0..midnight {
+    failing = trusted.count(probe => speaks(minutes, probe, :failed, max_gap, now))
+    passing = trusted.count(probe => speaks(minutes, probe, :passed, max_gap, now))
+    for second in 60 * now..60 * (now + 1) {
+      is_in_doubt = probes.size - passing >= required
+        and failures.any(failure => (failure - second).abs() <= max_gap)
+      is_working = passing >= required and not is_in_doubt
+      states.push(
+        if failing >= required { "unavailable" } else if is_working { "working" } else { "unknown" }
+      )
+    }
   }
 
-  "unknown"
+  states
+}
+
+// Counts from the start of Friday.
+fn second_of(check: Check) -> Int {
+  (check.at - moment_of("2027-02-26T00:00:00-05:00")).seconds()
 }
 
 // Returns the seconds that count toward the threshold, if the states in `lost` count.
-fn figure(day: [Text], threshold: Threshold, lost: [Str]) -> Int {
-  stretches = day[threshold.from.minutes..threshold.until.minutes]
+fn figure(late: [Text], threshold: Threshold, lost: [Str]) -> Int {
+  (from, until) = (60 * threshold.from.minutes, 60 * threshold.until.minutes)
+  stretches = late[from - first_second..until - first_second]
     .map(state => if lost.has(state) { "x" } else { " " })
     .join("")
     .words()
-    .map(stretch => 60 * stretch.size)
+    .map(stretch => stretch.size)
   if threshold.continuous { stretches.max() else 0 } else { stretches.sum() }
 }
 
@@ -107,17 +131,19 @@ fn seconds_in(printed: Str) -> Int {
   (hours * 60 + minutes) * 60 + seconds
 }
 
-// Reads the state of each minute from the periods, which have to follow on from each other.
-fn printed_day(text: Str) -> List<Text> {
-  var day = List<Text>()
+// Reads the state of each second from 23:40. The periods have to follow on from each other, and
+// all the time before that has to be unknown.
+fn printed_late_states(text: Str) -> List<Text> {
+  var late = List<Text>(), reached = 0
   for line in text.lines().filter(line => line.contains(" EST  ")) {
     [from, _, until, .., length, state] = line.words().list() else panic("it's a period")
-    expect seconds_in(from) == 60 * day.size and seconds_in(length) % 60 == 0
-    day.grow_by(seconds_in(length) / 60, state)
-    expect 60 * day.size == if until == "end" { 86_400 } else { seconds_in(until) }
+    expect seconds_in(from) == reached and (reached >= first_second or state == "unknown")
+    reached += seconds_in(length)
+    expect reached == if until == "end" { 86_400 } else { seconds_in(until) }
+    if reached > first_second { late.grow_to(reached - first_second, state) }
   }
 
-  day
+  late
 }
 
 // Reads each threshold's Needs, Confirmed and With unknown.
@@ -138,17 +164,18 @@ test "a statement's periods, figures and finding agree with a plain model" (seed
     disregard: List.filled_by(rng.below(3), _ => draw_faulty_probe(edit rng)),
   }
 
-  var checks = checks_of(minutes)
+  var checks =
+    checks_of(minutes).filter(check => second_of(check) <= 86_400 + settings.timing.max_gap)
   rng.shuffle(edit checks)
   text = statement.describe(settings, date_of("2027-02-26"), checks)
 
-  day = List.filled_by(24 * 60, minute => state_of(minutes, settings, minute - first_minute))
-  expect printed_day(text) == day
+  late = late_states(minutes, checks, settings)
+  expect printed_late_states(text) == late
 
   figures: List<List<Int>> = settings.thresholds.map(threshold => [
     threshold.seconds,
-    figure(day, threshold, ["unavailable"]),
-    figure(day, threshold, ["unavailable", "unknown"]),
+    figure(late, threshold, ["unavailable"]),
+    figure(late, threshold, ["unavailable", "unknown"]),
   ])
   expect printed_figures(text) == figures
 
@@ -183,5 +210,31 @@ test "disregarding a probe never makes unknown time known, or working time an ou
   for second in 60 * first_minute..86_400 by 30 {
     (before, after) = (printed_state(with_all, second), printed_state(with_fewer, second))
     expect after == before or after == "unknown" or before == "unavailable"
+  }
+}
+
+// Some failures become inconclusive, and others are lost.
+test "near a failure that's left, missing the others never makes an outage working time" (
+  seed: u64,
+) {
+  var rng = random.new(seed)
+  checks = checks_of(draw_minutes(edit rng))
+  var fewer = List<Check>()
+  for check in checks {
+    if check.outcome is not :failed or rng.below(3) > 0 {
+      fewer.push(check)
+    } else if rng.below(2) == 0 or not fewer.any(kept => kept.probe == check.probe) {
+      fewer.push(Check { ..check, outcome: :inconclusive })
+    }
+  }
+
+  settings = Court { ..example_court(), required_probes: 1 + rng.below(2) }
+  before = printed_late_states(statement.describe(settings, date_of("2027-02-26"), checks))
+  after = printed_late_states(statement.describe(settings, date_of("2027-02-26"), fewer))
+  failures = fewer.filter(check => check.outcome is :failed).map(check => second_of(check))
+  for at, state in after {
+    if failures.any(failure => (failure - first_second - at).abs() <= settings.timing.max_gap) {
+      expect before[at] != "unavailable" or state != "working"
+    }
   }
 }

@@ -30,7 +30,7 @@ pub spec fn state_at(found: Evidence, standard: Standard, second: Int) -> State 
   }
 }
 
-// The next three rules are about the checks as they were recorded, in any order.
+// The next four rules are about the checks as they were recorded, in any order.
 
 // This shift of the witness made a check at or before the second, and another after it.
 spec fn was_on_duty(checks: [Check], shift: Str, second: Int) -> Bool {
@@ -65,14 +65,14 @@ proof fn two_shifts_are_counted(found: Evidence, second: Int, one: Text, other: 
   claim shifts_at(found, second) > 1
 }
 
-// This probe failed at or before the second, and again after it, within max_gap.
-spec fn failed_around(checks: [Check], probe: Str, max_gap: Int, second: Int) -> Bool {
+// This probe had the outcome at or before the second, and again after it, within max_gap.
+spec fn had_around(checks: [Check], probe: Str, outcome: Outcome, max_gap: Int, second: Int) -> Bool {
   any earlier in checks {
     any later in checks {
       earlier.probe == probe
-        and earlier.outcome is :failed
+        and earlier.outcome == outcome
         and later.probe == probe
-        and later.outcome is :failed
+        and later.outcome == outcome
         and earlier.at.seconds() <= second < later.at.seconds() <= earlier.at.seconds() + max_gap
     }
   }
@@ -83,8 +83,26 @@ pub proof fn outage_needs_agreement(checks: [Check], standard: Standard, second:
   spec found = Evidence.of(checks)
   spec probes = found.by_probe.keys()
   claim if state_at(found, standard, second) is :unavailable {
-    probes.count(probe => failed_around(checks, probe, standard.max_gap, second))
+    probes.count(probe => had_around(checks, probe, :failed, standard.max_gap, second))
       >= standard.required_probes
+  }
+}
+
+// Near a failure, no second is called working if the probes that didn't pass were enough to confirm
+// an outage.
+pub proof fn possible_outage_is_not_working(
+  checks: [Check],
+  standard: Standard,
+  second: Int,
+  failure: Check,
+) {
+  require checks.has(failure), failure.outcome is :failed
+  require second - standard.max_gap <= failure.at.seconds() <= second + standard.max_gap
+  spec found = Evidence.of(checks)
+  spec probes = found.by_probe.keys()
+  claim if state_at(found, standard, second) is :working {
+    probes.count(probe => not had_around(checks, probe, :passed, standard.max_gap, second))
+      < standard.required_probes
   }
 }
 
