@@ -55,10 +55,14 @@ The owner has decided these:
 12. Each due date in a notice's run has exactly one line, and gets the same day as `deadline` gives for
     it alone.
 13. Making a notice changes nothing in the court's folder.
+14. Near a failure, no second is called working if the probes that didn't pass were enough to confirm
+    an outage.
 
 ## Other rules
-- A second is working if it isn't unavailable and the required number of probes passed on both sides
-  of it. So the time around each change of state is unknown, and so is a failure that isn't repeated.
+- The time around each change of state is unknown, and so is a failure that isn't repeated, if the
+  required number of probes had it.
+- For rule 14, the probes are those with a check within `max_gap` of the day, even a disregarded or
+  retired one. One that's in court.json but has no such check isn't counted.
 - Probes agree on an outage even if they failed at different steps.
 - Probes are told apart by name alone, so two names for one machine count twice.
 - The built-in check fails on a 5xx, a timeout, a connection that's refused or dropped, an expired

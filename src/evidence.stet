@@ -81,6 +81,60 @@ fn shift_spans(checks: [Check]) -> Map<Text, Span> {
   spans
 }
 
+// Some probe has a failed check at most max_gap from the second.
+pub spec fn is_near_failure(found: Evidence, max_gap: Int, second: Int) -> Bool {
+  any history in found.by_probe.values() {
+    any check in history {
+      check.outcome is :failed and second - max_gap <= check.at.seconds() <= second + max_gap
+    }
+  }
+}
+
+// Says, for each second of the span, whether it's near a failure.
+pub fn Evidence.near_failures(self, max_gap: Int, span: Span) -> List<Bool> {
+  claim result.size == span.end - span.start
+  claim every at in 0..result.size {
+    result[at] == is_near_failure(self, max_gap, span.start + at)
+  }
+
+  failures = @failure_seconds()
+  List.filled_by(
+    span.size(),
+    at => has_between(failures, span.start + at - max_gap, span.start + at + max_gap),
+  )
+}
+
+fn Evidence.failure_seconds(self) -> List<Int> {
+  claim result.is_sorted()
+  claim every history in @by_probe.values() {
+    every check in history {
+      if check.outcome is :failed { result.has(check.at.seconds()) }
+    }
+  }
+
+  claim every second in result {
+    any history in @by_probe.values() {
+      any check in history { check.outcome is :failed and check.at.seconds() == second }
+    }
+  }
+
+  var seconds = List<Int>()
+  for history in @by_probe.values() {
+    for check in history {
+      if check.outcome is :failed { seconds.push(check.at.seconds()) }
+    }
+  }
+
+  seconds.sorted()
+}
+
+fn has_between(sorted: [Int], low: Int, high: Int) -> Bool {
+  proved require sorted.is_sorted()
+  claim result == any number in sorted { low <= number <= high }
+
+  sorted.get(sorted.partition_point(number => number < low)) is some(next) and next <= high
+}
+
 // A probe saw an outcome at a second if it had that outcome both before and after. The two checks
 // have to be close together, with none lost between them, and no break in the witness's shift.
 pub spec fn saw(history: [Check], outcome: Outcome, max_gap: Int, second: Int) -> Bool {

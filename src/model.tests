@@ -195,7 +195,9 @@ fn printed_state(text: Str, second: Int) -> Text {
 }
 
 // The clock was set back, so a few checks from another run fall among the first one's.
-test "disregarding a probe never makes unknown time known, or working time an outage" (seed: u64) {
+test "disregarding a probe makes no outage, and only ends the doubt that its failures cast" (
+  seed: u64,
+) {
   var rng = random.new(seed)
   again = checks_of(draw_minutes(edit rng))
     .filter(_ => rng.below(8) == 0)
@@ -203,13 +205,18 @@ test "disregarding a probe never makes unknown time known, or working time an ou
   checks = checks_of(draw_minutes(edit rng)) + again
   date = date_of("2027-02-26")
   trusting = Court { ..example_court(), required_probes: 1 + rng.below(2) }
-  doubting = Court { ..trusting, disregard: [FaultyProbe { probe: "p{rng.below(3)}", date }] }
+  probe = "p{rng.below(3)}"
+  doubting = Court { ..trusting, disregard: [FaultyProbe { probe, date }] }
+  failures =
+    checks.filter(check => check.outcome is :failed).map(check => (second_of(check), check.probe))
 
   with_all = statement.describe(trusting, date, checks)
   with_fewer = statement.describe(doubting, date, checks)
   for second in 60 * first_minute..86_400 by 30 {
     (before, after) = (printed_state(with_all, second), printed_state(with_fewer, second))
-    expect after == before or after == "unknown" or before == "unavailable"
+    if after == before or after == "unknown" or before == "unavailable" { continue }
+    nearby = failures.filter(((at, _)) => (at - second).abs() <= trusting.timing.max_gap)
+    expect after == "working" and not nearby.is_empty() and nearby.all(((_, by)) => by == probe)
   }
 }
 

@@ -15,7 +15,7 @@ table explanation(found: Finding) -> Str {
   :court_closed     => "The court's calendar has it closed on this day, so no threshold applies."
 }
 
-// `checks` may include those of the days before and after.
+// `checks` has to be those within max_gap of the day, since each probe that made one is counted.
 pub fn describe(settings: Court, date: Date, checks: [Check]) -> Text {
   // The seconds are judged by the court's own numbers.
   claim before timeline.states(_, standard, _) {
@@ -78,7 +78,8 @@ spec fn is_faulty(settings: Court, date: Date, probe: Str) -> Bool {
   any entry in settings.disregard { entry.probe == probe and entry.date == date }
 }
 
-// A disregarded check says nothing about the court, but still shows when the witness was on duty.
+// A disregarded check says nothing about the court, but still shows when the witness was on duty,
+// and that there was a probe that didn't pass.
 fn as_counted(settings: Court, date: Date, check: Check) -> Check {
   if settings.disregards(check.probe, date) {
     Check { ..check, outcome: :inconclusive }

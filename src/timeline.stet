@@ -1,5 +1,5 @@
 // Combines the probes' evidence into one state for each second, and those into periods.
-import ./evidence { Check, Evidence, Outcome, Span, saw }
+import ./evidence { Check, Evidence, Outcome, Span, is_near_failure, saw }
 
 pub type State = working | unavailable | unknown
 
@@ -16,6 +16,13 @@ pub spec fn shifts_at(found: Evidence, second: Int) -> Int {
   found.by_shift.values().count(shift => shift.start <= second < shift.end)
 }
 
+// Near a failure, the probes that didn't pass might all have failed, and so confirmed an outage.
+spec fn is_in_doubt(found: Evidence, standard: Standard, second: Int) -> Bool {
+  is_near_failure(found, standard.max_gap, second)
+    and found.by_probe.size - witnesses(found, :passed, standard.max_gap, second)
+      >= standard.required_probes
+}
+
 // Two shifts cover the same second if the clock was set back. There's then no telling which of them
 // had the right time, and probes that seem to agree may have checked hours apart.
 pub spec fn state_at(found: Evidence, standard: Standard, second: Int) -> State {
@@ -23,6 +30,8 @@ pub spec fn state_at(found: Evidence, standard: Standard, second: Int) -> State 
     :unknown
   } else if witnesses(found, :failed, standard.max_gap, second) >= standard.required_probes {
     :unavailable
+  } else if is_in_doubt(found, standard, second) {
+    :unknown
   } else if witnesses(found, :passed, standard.max_gap, second) >= standard.required_probes {
     :working
   } else {
@@ -66,7 +75,13 @@ proof fn two_shifts_are_counted(found: Evidence, second: Int, one: Text, other: 
 }
 
 // This probe had the outcome at or before the second, and again after it, within max_gap.
-spec fn had_around(checks: [Check], probe: Str, outcome: Outcome, max_gap: Int, second: Int) -> Bool {
+spec fn had_around(
+  checks: [Check],
+  probe: Str,
+  outcome: Outcome,
+  max_gap: Int,
+  second: Int,
+) -> Bool {
   any earlier in checks {
     any later in checks {
       earlier.probe == probe
@@ -98,12 +113,18 @@ pub proof fn possible_outage_is_not_working(
 ) {
   require checks.has(failure), failure.outcome is :failed
   require second - standard.max_gap <= failure.at.seconds() <= second + standard.max_gap
+
   spec found = Evidence.of(checks)
   spec probes = found.by_probe.keys()
   claim if state_at(found, standard, second) is :working {
     probes.count(probe => not had_around(checks, probe, :passed, standard.max_gap, second))
       < standard.required_probes
   }
+
+  prove found.by_probe.get(failure.probe) is some(history) and history.has(failure)
+  prove is_near_failure(found, standard.max_gap, second)
+  prove probes.count(probe => had_around(checks, probe, :passed, standard.max_gap, second))
+    >= witnesses(found, :passed, standard.max_gap, second)
 }
 
 // Counts, for each second of the span, the probes that saw the outcome.
@@ -148,12 +169,17 @@ pub fn states(found: Evidence, standard: Standard, span: Span) -> List<State> {
   failing = count_witnesses(found, :failed, standard.max_gap, span)
   passing = count_witnesses(found, :passed, standard.max_gap, span)
   shifts = count_shifts(found, span)
-  List.filled_by(span.size(), at => standard.state(shifts[at], failing[at], passing[at]))
+  near_failure = found.near_failures(standard.max_gap, span)
+  List.filled_by(span.size(), at => {
+    in_doubt = if near_failure[at] { found.by_probe.size - passing[at] } else { 0 }
+    standard.state(shifts[at], failing[at], in_doubt, passing[at])
+  })
 }
 
-fn Standard.state(self, shifts: Int, failing: Int, passing: Int) -> State {
+fn Standard.state(self, shifts: Int, failing: Int, in_doubt: Int, passing: Int) -> State {
   if shifts > 1 { return :unknown }
   if failing >= @required_probes { return :unavailable }
+  if in_doubt >= @required_probes { return :unknown }
   if passing >= @required_probes { :working } else { :unknown }
 }
 

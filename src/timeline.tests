@@ -26,6 +26,20 @@ test "enough failing probes make an outage even if as many pass" {
   expect combined(2, ["xx", "xx", "++", "++"]) == states_from("x.")
 }
 
+test "near a failure, time isn't working if enough probes didn't pass" {
+  passing = "+.+.+.+.+.+.+.+"
+  expect combined(2, [passing, passing, "......x", "?"]) == states_from("++.........+++.")
+  expect combined(2, [passing, passing, "......x", passing]) == states_from("++++++++++++++.")
+  expect combined(2, [passing, passing, "......?", "?"]) == states_from("++++++++++++++.")
+  expect combined(1, [passing, "x.............x"]) == states_from(".....+++++.....")
+}
+
+test "a failure outside the span casts doubt on the seconds inside it" {
+  found = Evidence.of(checks_from("a", "+++++++++++++++") + checks_from("b", "x.............x"))
+  expect states(found, Standard { required_probes: 1, max_gap: 4 }, Span { start: 3, end: 12 })
+    == states_from("..+++++..")
+}
+
 test "a restart in the middle of an outage is unknown" {
   expect combined(2, ["xxx|xxx", "xxx|xxx"]) == states_from("xx..xx.")
 }
@@ -42,7 +56,12 @@ fn gone_through_twice(first: Str, again: Str, later_probes: Str) -> List<State> 
 test "time that the clock went through twice is unknown, whatever was seen either time" {
   (first, expected) = each(("xxxxxxxxx", "xx.....x."), ("+++++++++", "++.....+."))
   again = each("|.+...+..", "|.x...x..", "|.?...?..", "|.+++++..")
-  expect gone_through_twice(first, again, each("a b", "c d", "c")) == states_from(expected)
+  later_probes = each("a b", "c d", "c")
+
+  // Two more probes that fail leave the passes on either side in doubt too.
+  is_in_doubt = first.has('+') and again.has('x') and later_probes == "c d"
+  expect gone_through_twice(first, again, later_probes)
+    == states_from(if is_in_doubt { "........." } else { expected })
 }
 
 test "a day with no checks is one unknown period" {
