@@ -1,10 +1,14 @@
 #!/usr/bin/env python3
-"""Runs the built check against a working court that hangs up, which the fake network can't do."""
-import hashlib, http.server, json, os, select, subprocess, threading
+"""Runs the built check against courts that hang up or shake hands badly, with real TCP and TLS."""
+import concurrent.futures, hashlib, http.server, json, os, select, ssl, subprocess, threading, time
 
 
 class Court(http.server.BaseHTTPRequestHandler):
     protocol_version = "HTTP/1.1"
+
+    def setup(self):
+        self.request = self.server.greet(self.request)
+        super().setup()
 
     def handle(self):
         self.handle_one_request()
@@ -30,9 +34,59 @@ class Court(http.server.BaseHTTPRequestHandler):
         pass
 
 
-server = http.server.ThreadingHTTPServer(("127.0.0.1", 0), Court)
-threading.Thread(target=server.serve_forever, daemon=True).start()
-os.environ.update(COURT_URL=f"http://127.0.0.1:{server.server_port}", COURT_USER="u", COURT_PASSWORD="placeholder")
+def serve(greet):
+    """Starts a court that passes each new connection through `greet`, and returns its port."""
+    server = http.server.ThreadingHTTPServer(("127.0.0.1", 0), Court)
+    server.greet = greet
+    server.handle_error = lambda *_: None
+    threading.Thread(target=server.serve_forever, daemon=True).start()
+    return server.server_port
 
-answer = json.loads(subprocess.check_output([os.environ["PROGRAM"], "check"]))
-assert answer["outcome"] == "passed", answer
+
+def check(url, time_limit=60):
+    """Returns the check's answer, and the seconds that it took."""
+    variables = dict(os.environ, COURT_URL=url, COURT_USER="u", COURT_PASSWORD="placeholder", SSL_CERT_FILE=os.path.abspath("roots.pem"))
+    began = time.monotonic()
+    answer = subprocess.check_output([os.environ["PROGRAM"], "check", "--time-limit", f"{time_limit}s"], env=variables)
+    return json.loads(answer), time.monotonic() - began
+
+
+def make_certificates():
+    def openssl(arguments):
+        subprocess.run(["openssl", *arguments.split()], check=True, capture_output=True)
+
+    openssl("req -x509 -newkey rsa:2048 -nodes -keyout key.pem -out roots.pem -subj /CN=root")
+    openssl("req -new -key key.pem -out request.pem -subj /CN=court -addext subjectAltName=IP:127.0.0.1")
+    openssl("x509 -req -in request.pem -CA roots.pem -CAkey key.pem -copy_extensions copy -days 1 -out good.pem")
+
+
+def https(delays=()):
+    """Starts a court that waits these seconds before its first handshakes, and returns its URL."""
+    tls = ssl.SSLContext(ssl.PROTOCOL_TLS_SERVER)
+    tls.load_cert_chain("good.pem", "key.pem")
+    waits = iter(delays)
+
+    def greet(connection):
+        time.sleep(next(waits, 0))
+        return tls.wrap_socket(connection, server_side=True)
+
+    return f"https://127.0.0.1:{serve(greet)}"
+
+
+def expect(what, url, outcome, time_limit=60, at_least=0):
+    answer, seconds = check(url, time_limit)
+    assert answer["outcome"] == outcome and seconds >= at_least, (what, answer, seconds)
+
+
+if __name__ == "__main__":
+    make_certificates()
+    cases = [
+        ("it closes idle connections", f"http://127.0.0.1:{serve(lambda connection: connection)}", "passed"),
+        ("each handshake takes 12 s", https([12] * 3), "passed"),
+        ("one takes nearly the longest that can pass", https([23]), "passed"),
+        ("one never starts, but the next does", https([999]), "passed"),
+        ("none ever starts", https([999] * 9), "failed", 30, 29),
+        ("none starts in a short time limit", https([999] * 9), "failed", 3, 2),
+    ]
+    with concurrent.futures.ThreadPoolExecutor(len(cases)) as pool:
+        list(pool.map(lambda case: expect(*case), cases))
