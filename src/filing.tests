@@ -1,4 +1,7 @@
 // These tests run `witness check` against a fake court.
+import net { Net }
+import random
+import tls { Tls }
 import server/scenarios {
   Behavior, FakeResponse, PeerRequest, PeerResponse, Peers, peer_address, run_command, set_peer,
   set_peer_behavior,
@@ -135,4 +138,122 @@ test blame {
   :not_sent(:untrusted(:chain))                    => :inconclusive
   :not_sent(:too_many)                             => :inconclusive
   :canceled(none)                                  => :inconclusive
+}
+
+// ## The way to the court
+
+// How long each stage of a call takes, before the fake court gets the request.
+data Way { dial: Duration = 0s, handshake: Duration = 0s }
+
+Way is Net {
+  fn connect(self, host: net.Host, port: net.Port) -> Net.connect {
+    if tasks.sleep(@dial) is not :woke { return :canceled }
+    Net.connect(host, port)
+  }
+
+  forward listen,
+    listen_as,
+    accept,
+    connect_public,
+    read,
+    write,
+    write_pieces,
+    write_counted,
+    read_some,
+    peek,
+    write_some,
+    wait_for_any,
+    wait_for_close,
+    bytes_written,
+    unacked_bytes,
+    peer_key,
+    cancel_on_close,
+    shutdown,
+    cancel_holder,
+    close,
+    reset_on_close,
+    is_open,
+    keep_open,
+    attach_to_task
+}
+
+data SlowTls { handshake: Duration }
+
+SlowTls is Tls {
+  fn connect(
+    self,
+    connection: net.Conn,
+    name: net.Host,
+    protocols: [Str],
+    trust: tls.TrustStore?,
+    identity: tls.Identity?,
+  ) -> Tls.connect {
+    if tasks.sleep(@handshake) is not :woke { return :canceled }
+    Tls.connect(connection, name, protocols, trust, identity)
+  }
+
+  forward load_identity,
+    identity_from_pem,
+    identity_with_same_key,
+    release,
+    load_trust,
+    any_trust,
+    any_roots,
+    any_name,
+    plus_system_roots,
+    client_versions,
+    server_versions,
+    optional_client_certificate,
+    share_session,
+    hello,
+    accept,
+    server_certificates,
+    sign_handshake,
+    peer_names,
+    peer_certificate,
+    peer_chain,
+    agreed,
+    export_keying_material,
+    ending
+}
+
+fn main_by(way: Way) -> u8 {
+  with Net = way, Tls = SlowTls { handshake: way.handshake } { main.main() }
+}
+
+// Runs one check over HTTPS, and gives `judge` its answer and how long it took.
+fn check_by(way: Way, time_limit: Duration, court: PeerResponse, judge: fn(Answer, Duration)) {
+  url = peer_address("court").replace("http:", "https:")
+  variables: [Str] = ["COURT_URL={url}", "COURT_USER=probe", "COURT_PASSWORD=placeholder"]
+  scenarios.run(() => main_by(way), autostart: false, settings: variables, () => {
+    set_peer("court", court, optional: true)
+    began = Clock.now()
+    result = run_command("check --time-limit {time_limit.ms()}ms")
+    expect result.exit_code == 0
+    judge(json.decode<Answer>(result.stdout), Clock.now() - began)
+  })
+}
+
+fn draw_delay(edit rng: random.Rng) -> Duration {
+  match rng.below(6) {
+    0 => 1h
+    1 | 2 => 1s * rng.below(30)
+    else => 1s * rng.below(3)
+  }
+}
+
+// A filing takes five calls, with a second's wait before each of the last two.
+test "wherever a court is slow, it passes if it's in time, and only fails at the time limit" (
+  seed: u64,
+) {
+  var rng = random.new(seed)
+  way = Way { dial: draw_delay(edit rng), handshake: draw_delay(edit rng) }
+  (response, time_limit) = (draw_delay(edit rng), 1s * (1 + rng.below(200)))
+  needed = (way.dial + way.handshake + response) * 5 + 2s
+  can_pass = way.dial < 10s and way.handshake < 25s  // The runtime waits no longer for one.
+  check_by(way, time_limit, :slow(response), (given, took) => {
+    expect took < time_limit + 1s
+    expect given.outcome is :passed or (given.outcome is :failed and took >= time_limit - 1s)
+    if can_pass and needed < time_limit - 1s { expect given.outcome is :passed }
+  })
 }
