@@ -49,6 +49,8 @@ fn failed(step: Step, note: Str) -> Answer { Answer { outcome: :failed, step, no
 
 type Attempt { account: read Account, deadline: MonotonicTime }
 
+fn Attempt.time_left(self) -> Duration { @deadline - Clock.monotonic() }
+
 fn Attempt.sign_in(self) -> Session {
   request = web.Request { method: "POST", body: :json(json.encode(SignIn { user: @account.user })) }
   read_body<Session>(:sign_in, @send(:sign_in, "/sign-in", @account.password, request))
@@ -64,7 +66,7 @@ fn Attempt.wait_for_receipt(self, session: Session, filing: Filing) -> Receipt {
   loop {
     response = @send_signed_in(:receipt, "/filings/{filing.id}/receipt", session, web.Request {})
     if response.status != 202 { return read_body<Receipt>(:receipt, response) }
-    if @deadline - Clock.monotonic() <= 1s { fail failed(:receipt, "none came in time") }
+    if @time_left() <= 1s { fail failed(:receipt, "none came in time") }
     if tasks.sleep(1s) is not :woke { fail Answer { outcome: :inconclusive, note: "interrupted" } }
   }
 }
@@ -84,6 +86,9 @@ fn Attempt.send_signed_in(
   })
 }
 
+// The client allows a TLS handshake no more than this, whatever it's asked for.
+const longest_handshake = 25s
+
 fn Attempt.send(
   self,
   step: Step,
@@ -91,12 +96,17 @@ fn Attempt.send(
   auth: web.Auth?,
   request: web.Request,
 ) -> web.Response {
-  // A working court may close an idle connection just as it's reused, and the call would be lost.
-  network = web.Network { reuse: :never }
-  api = web.Client { site: @account.site, auth, network, timeout: @deadline - Clock.monotonic() }
-  sent = api.send(path, request)
-  if sent is :response(response) and response.ok() { return response }
-  fail Answer { outcome: blame(sent), step, note: sent.describe() }
+  loop {
+    // A working court may close an idle connection just as it's reused, and the call would be lost.
+    network = web.Network { reuse: :never, connect_timeout: longest_handshake }
+    api = web.Client { site: @account.site, auth, network, timeout: @time_left() }
+    sent = api.send(path, request)
+    if sent is :response(response) and response.ok() { return response }
+
+    // The client gave up before the time limit. Nothing was sent, so it's safe to try again.
+    if sent is :not_sent(:timed_out) and @time_left() > 1s { continue }
+    fail Answer { outcome: blame(sent), step, note: sent.describe() }
+  }
 }
 
 // A maintenance page often comes with a 200.
