@@ -79,6 +79,24 @@ test "a day outside the record, or bad settings, are refused" {
   })
 }
 
+test "a zone such as EST, which would be an hour out in summer, is refused" {
+  checks = late_checks(failing, failing)
+    .filter(check => check.probe is "east" | "north")
+    .map(check => evidence.Check { ..check, at: check.at + 24h * 182 + 4h })
+  with_folder(court_of_four().replace("UTC", "America/New_York"), checks, () => {
+    text = output_of("draft c 2025-07-08")
+    expect text.contains("Finding: may qualify\n")
+    expect text.contains("23:10:00 EDT  23:25:00 EDT   0:15:00  unavailable\n")
+
+    edit_file("c/court.json", "America/New_York", each("EST", "GMT"))
+    expect run_command(each("draft c 2025-07-08", "deadline c 2025-07-08", "issue c"))
+      == CommandResult {
+        exit_code: 2,
+        stderr: "witness: court.json: \"time_zone\": must be a zone such as America/New_York\n",
+      }
+  })
+}
+
 // ## Issuing
 
 test "each day that's over gets one statement, even if the witness never ran" {
