@@ -27,6 +27,21 @@ test "so is timing under which a probe's checks couldn't be joined" {
   expect json.decode_strict<Court>(court_json_with("timing", timing)) fails _
 }
 
+// Whoever writes what the clocks show in one season may well mean the place, all year round.
+test "a zone can be named by its place, but not by its abbreviation, UTC apart" {
+  var abbreviations = Set<Text>()
+  for name in tzdata.names() {
+    expect (complaint("America/New_York", name) == "accepted") == (name == "UTC" or name.has('/'))
+    local = tzdata.load(name) else panic("it's listed")
+    for date in ["2027-01-15", "2027-07-15"] {
+      abbreviations.add(local.format("%Z", date_of(date).start_of_day()))
+    }
+  }
+
+  expect abbreviations.keys().filter(name => complaint("America/New_York", name) == "accepted")
+    == ["UTC"]
+}
+
 test "only the very probe that's named is disregarded" {
   date = date_of("2027-02-26")
   court = Court { ..example_court(), disregard: [FaultyProbe { probe: "east", date }] }
