@@ -28,7 +28,7 @@ pub Court is Json
 // Text that goes into a statement, where a line break could pass for a line of the witness's own.
 pub type Line = Text where is_one_line(it), "must be one line of text, and not blank"
 
-type ZoneName = Text where tzdata.load(it) is not none, "must be a zone such as America/New_York"
+type ZoneName = Text where is_zone_name(it), "must be a zone such as America/New_York"
 type FirstDay = Date where it.year >= 1970, "must be in 1970 or later"
 pub type Weekday = mon | tue | wed | thu | fri | sat | sun
 
@@ -37,6 +37,11 @@ pub type ProbeName = Text
 
 fn is_one_line(text: Str) -> Bool {
   not text.is_blank() and not text.chars.any(c => c is '\n' | '\r' or c.is_unsafe_to_print())
+}
+
+// The database also has names such as EST, whose clocks never change, though the writer's may.
+fn is_zone_name(name: Str) -> Bool {
+  (name == "UTC" or name.has('/')) and tzdata.load(name) is not none
 }
 
 fn is_probe_name(name: Str) -> Bool {

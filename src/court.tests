@@ -81,7 +81,7 @@ test minutes {
 }
 
 test "in every zone, a window lies inside a day on which the clocks change" {
-  for time_zone in tzdata.names() {
+  for time_zone in tzdata.names().filter(name => name.has('/')) {
     court = Court { ..example_court(), time_zone }
     change = court.zone().next_change(date_of("2027-01-01").start_of_day()) else continue
     for moment in [change - 1s, change] {
