@@ -43,11 +43,11 @@ def serve(greet):
     return server.server_port
 
 
-def check(url, time_limit=60):
+def check(url, time_limit, run_by=()):
     """Returns the check's answer, and the seconds that it took."""
     variables = dict(os.environ, COURT_URL=url, COURT_USER="u", COURT_PASSWORD="placeholder", SSL_CERT_FILE=os.path.abspath("roots.pem"))
     began = time.monotonic()
-    answer = subprocess.check_output([os.environ["PROGRAM"], "check", "--time-limit", f"{time_limit}s"], env=variables)
+    answer = subprocess.check_output([*run_by, os.environ["PROGRAM"], "check", "--time-limit", f"{time_limit}s"], env=variables)
     return json.loads(answer), time.monotonic() - began
 
 
