@@ -3,6 +3,7 @@ import client
 import codec
 import error
 import json { Json }
+import net { Dns }
 import settings
 import sha256
 import tasks
@@ -26,6 +27,9 @@ data Receipt is Json { sha256: Text }
 
 // A step that doesn't pass fails with the check's answer.
 pub fn check(account: Account, time_limit: Duration) -> Answer {
+  // A probe that has no address for the court is never evidence against it.
+  claim if result.outcome is :failed { last Dns.lookup returned :ok(_) }
+
   attempt = Attempt { account, deadline: Clock.monotonic() + time_limit }
   document = "Test filing {codec.hex(Random.bytes(16))} by the outage witness. Do not docket.\n"
 

@@ -143,11 +143,30 @@ test blame {
 // ## The way to the court
 
 // How long each stage of a call takes, before the fake court gets the request.
-data Way { dial: Duration = 0s, handshake: Duration = 0s }
+data Way {
+  lookup: Duration = 0s,
+  dial: Duration = 0s,
+  handshake: Duration = 0s,
+  silent_after: Duration = 24h,  // how far into the check the name server stops answering
+}
 
-Way is Net {
+data SlowNet { way: Way, began: Moment }
+
+fn SlowNet.wait_for_name_server(self) -> Bool {
+  is_silent = Clock.now() - @began >= @way.silent_after
+  tasks.sleep(if is_silent { 24h } else { @way.lookup }) is :woke
+}
+
+SlowNet is Dns {
+  fn lookup(self, name: net.Host) -> Dns.lookup {
+    if @wait_for_name_server() { Dns.lookup(name) } else { :canceled }
+  }
+}
+
+SlowNet is Net {
+  // Like the real one, it does a lookup of its own, and doesn't say which wait timed out.
   fn connect(self, host: net.Host, port: net.Port) -> Net.connect {
-    if tasks.sleep(@dial) is not :woke { return :canceled }
+    if not @wait_for_name_server() or tasks.sleep(@way.dial) is not :woke { return :canceled }
     Net.connect(host, port)
   }
 
@@ -218,7 +237,8 @@ SlowTls is Tls {
 }
 
 fn main_by(way: Way) -> u8 {
-  with Net = way, Tls = SlowTls { handshake: way.handshake } { main.main() }
+  slow = SlowNet { way, began: Clock.now() }
+  with Net = slow, Dns = slow, Tls = SlowTls { handshake: way.handshake } { main.main() }
 }
 
 // Runs one check over HTTPS, and gives `judge` its answer and how long it took.
@@ -255,5 +275,31 @@ test "wherever a court is slow, it passes if it's in time, and only fails at the
     expect took < time_limit + 1s
     expect given.outcome is :passed or (given.outcome is :failed and took >= time_limit - 1s)
     if can_pass and needed < time_limit - 1s { expect given.outcome is :passed }
+  })
+}
+
+test "whenever its name server is slow or falls silent, a probe doesn't blame a working court" (
+  seed: u64,
+) {
+  var rng = random.new(seed)
+  lookup = 10ms + if rng.below(2) == 0 { 0s } else { 1s * rng.below(12) }
+  way = Way { lookup, silent_after: (lookup * rng.below(16)) / 2 + 1s * rng.below(2) }
+  time_limit = 1s * (1 + rng.below(if rng.below(2) == 0 { 10 } else { 100 }))
+  check_by(way, time_limit, :ok, (given, took) => {
+    expect took < time_limit + lookup * 2 + 1s
+    match given.outcome {
+      :passed => expect way.silent_after > lookup * 4
+      :failed => expect given.note == "none came in time" and took >= time_limit - 1s
+      :inconclusive => expect given.note.contains("lookup")
+    }
+  })
+}
+
+test "a court whose address is known still fails if it refuses or never answers" {
+  (dial, handshake, court): (Duration, Duration, PeerResponse) =
+    each((0s, 0s, :down), (1h, 0s, :ok), (0s, 1h, :ok), (0s, 0s, :stall))
+  (lookup, time_limit) = each((10ms, 1s), (10ms, 26s), (2s, 8s), (10ms, 60s), (5s, 60s), (9s, 60s))
+  check_by(Way { lookup, dial, handshake }, time_limit, court, (given, took) => {
+    expect given.outcome is :failed and took < time_limit + lookup + 1s
   })
 }
