@@ -11,13 +11,15 @@ import web { SendResult }
 import ./answer { Answer }
 import ./evidence { Outcome, Step }
 
-pub type Account { site: web.Site, user: Text, password: web.Auth }
+pub type Account { site: web.Site, host: net.Host, user: Text, password: web.Auth }
 
 pub fn Account.from_environment() -> Account {
   url = settings.url("COURT_URL") else fail error.bad_request("COURT_URL isn't set")
   user = settings.text("COURT_USER") else fail error.bad_request("COURT_USER isn't set")
   password = web.body_field_from_env("password", "COURT_PASSWORD", url)
-  Account { site: web.site(url), user: "{user}", password }
+  site = web.site(url)
+  destination = net.destination(url) else fail error.bad_request("COURT_URL has no host")
+  Account { site, host: destination.host, user: "{user}", password }
 }
 
 data SignIn is Json { user: Text }
@@ -30,12 +32,15 @@ pub fn check(account: Account, time_limit: Duration) -> Answer {
   // A probe that has no address for the court is never evidence against it.
   claim if result.outcome is :failed { last Dns.lookup returned :ok(_) }
 
-  attempt = Attempt { account, deadline: Clock.monotonic() + time_limit }
+  began = Clock.monotonic()
   document = "Test filing {codec.hex(Random.bytes(16))} by the outage witness. Do not docket.\n"
 
   // The answer says why a call failed, so the client needn't log it too.
   with Http = client.new_pool(quiet: true) {
     {
+      account.look_up(:sign_in, time_limit)
+      lookup_time = Clock.monotonic() - began
+      attempt = Attempt { account, deadline: began + time_limit, lookup_time }
       session = attempt.sign_in()
       receipt = attempt.wait_for_receipt(session, attempt.upload(session, document))
       if receipt.sha256.lower_ascii() != codec.hex(sha256.sha256(document)) {
@@ -51,7 +56,23 @@ pub fn check(account: Account, time_limit: Duration) -> Answer {
 
 fn failed(step: Step, note: Str) -> Answer { Answer { outcome: :failed, step, note } }
 
-type Attempt { account: read Account, deadline: MonotonicTime }
+// Ends the check as inconclusive unless the court's address is found in time.
+fn Account.look_up(self, step: Step, time_limit: Duration) {
+  why = match tasks.limit_waits(time_limit, () => Dns.lookup(@host)) {
+    :ok(_) => return
+    :missing => "found none"
+    :refused | :timed_out => "got no answer in time"
+    :too_many | :canceled | :malformed => "couldn't be made"
+  }
+
+  fail Answer { outcome: :inconclusive, step, note: "the lookup of the court's address {why}" }
+}
+
+type Attempt {
+  account: read Account,
+  deadline: MonotonicTime,
+  lookup_time: Duration,  // how long the check's first lookup took
+}
 
 fn Attempt.time_left(self) -> Duration { @deadline - Clock.monotonic() }
 
@@ -100,6 +121,9 @@ fn Attempt.send(
   auth: web.Auth?,
   request: web.Request,
 ) -> web.Response {
+  // The name server isn't the cause of a timeout if it answers promptly, or else at about its usual
+  // pace and soon enough to have left the court half of this call's time.
+  harmless_lookup = max(500ms, min(@lookup_time * 2, @time_left() / 2))
   loop {
     // A working court may close an idle connection just as it's reused, and the call would be lost.
     network = web.Network { reuse: :never, connect_timeout: longest_handshake }
@@ -107,8 +131,14 @@ fn Attempt.send(
     sent = api.send(path, request)
     if sent is :response(response) and response.ok() { return response }
 
-    // The client gave up before the time limit. Nothing was sent, so it's safe to try again.
-    if sent is :not_sent(:timed_out) and @time_left() > 1s { continue }
+    if sent is :not_sent(:timed_out) {
+      // The client doesn't say whether it was waiting for the court or for a lookup of its own.
+      @account.look_up(step, max(@time_left(), harmless_lookup))
+
+      // It may have given up before the time limit. Nothing was sent, so it's safe to try again.
+      if @time_left() > 1s { continue }
+    }
+
     fail Answer { outcome: blame(sent), step, note: sent.describe() }
   }
 }

@@ -56,12 +56,12 @@ def make_certificates():
         subprocess.run(["openssl", *arguments.split()], check=True, capture_output=True)
 
     openssl("req -x509 -newkey rsa:2048 -nodes -keyout key.pem -out roots.pem -subj /CN=root")
-    openssl("req -new -key key.pem -out request.pem -subj /CN=court -addext subjectAltName=IP:127.0.0.1")
+    openssl("req -new -key key.pem -out request.pem -subj /CN=court -addext subjectAltName=IP:127.0.0.1,DNS:court.example")
     openssl("x509 -req -in request.pem -CA roots.pem -CAkey key.pem -copy_extensions copy -days 1 -out good.pem")
 
 
-def https(delays=()):
-    """Starts a court that waits these seconds before its first handshakes, and returns its URL."""
+def shake_hands(delays=()):
+    """Returns a greeting that waits these seconds before its first handshakes."""
     tls = ssl.SSLContext(ssl.PROTOCOL_TLS_SERVER)
     tls.load_cert_chain("good.pem", "key.pem")
     waits = iter(delays)
@@ -70,6 +70,10 @@ def https(delays=()):
         time.sleep(next(waits, 0))
         return tls.wrap_socket(connection, server_side=True)
 
+    return greet
+
+
+def https(greet):
     return f"https://127.0.0.1:{serve(greet)}"
 
 
@@ -82,11 +86,11 @@ if __name__ == "__main__":
     make_certificates()
     cases = [
         ("it closes idle connections", f"http://127.0.0.1:{serve(lambda connection: connection)}", "passed"),
-        ("each handshake takes 12 s", https([12] * 3), "passed"),
-        ("one takes nearly the longest that can pass", https([23]), "passed"),
-        ("one never starts, but the next does", https([999]), "passed"),
-        ("none ever starts", https([999] * 9), "failed", 30, 29),
-        ("none starts in a short time limit", https([999] * 9), "failed", 3, 2),
+        ("each handshake takes 12 s", https(shake_hands([12] * 3)), "passed"),
+        ("one takes nearly the longest that can pass", https(shake_hands([23])), "passed"),
+        ("one never starts, but the next does", https(shake_hands([999])), "passed"),
+        ("none ever starts", https(shake_hands([999] * 9)), "failed", 30, 29),
+        ("none starts in a short time limit", https(shake_hands([999] * 9)), "failed", 3, 2),
     ]
     with concurrent.futures.ThreadPoolExecutor(len(cases)) as pool:
         list(pool.map(lambda case: expect(*case), cases))

@@ -7,7 +7,7 @@ port for UDP, and a court has it for TCP.
 import concurrent.futures, os, shutil, socket, subprocess, sys, threading, time
 
 sys.dont_write_bytecode = True
-from connections import check, make_certificates, serve
+from connections import check, make_certificates, serve, shake_hands
 
 
 def answer_to(query):
@@ -33,22 +33,22 @@ def serve_names(port, answers, delay):
     threading.Thread(target=run, daemon=True).start()
 
 
-def expect(outcome, scheme, greet, time_limit, answers=999, delay=0):
+def expect(outcome, greet, time_limit, answers=999, delay=0):
     port = serve(greet)
     serve_names(port, answers, delay)
     redirect = f"strace -f -o /dev/null -e trace=connect --inject=connect:poke_enter=@arg2=0200{port:04x}7f000001"
-    answer, seconds = check(f"{scheme}://court.example", time_limit, redirect.split())
-    case = (scheme, greet.__name__, time_limit, answers, delay, answer, seconds)
+    answer, seconds = check("https://court.example", time_limit, redirect.split())
+    case = (time_limit, answers, delay, answer, seconds)
     assert answer["outcome"] == outcome, case
     assert ("lookup" in answer.get("note", "")) == (outcome == "inconclusive"), case
 
 
-def working(connection):
-    return connection
-
-
-def hanging(_):
+def never_greet(_):
     time.sleep(999)
+
+
+def never_respond(connection):
+    never_greet(shake_hands()(connection))
 
 
 if not shutil.which("strace") or subprocess.run(["strace", "-o", "/dev/null", "true"]).returncode != 0:
@@ -57,13 +57,13 @@ if not shutil.which("strace") or subprocess.run(["strace", "-o", "/dev/null", "t
 
 make_certificates()
 cases = [
-    ("inconclusive", "https", working, 60, 0),
-    ("inconclusive", "https", working, 1, 0),
-    *[("inconclusive", "http", working, 5, answers) for answers in (1, 2)],
-    ("passed", "http", working, 60),
-    ("failed", "http", hanging, 5),
-    ("failed", "https", hanging, 5),
-    ("failed", "https", hanging, 15, 999, 1),
+    ("inconclusive", shake_hands(), 60, 0),
+    ("inconclusive", shake_hands(), 1, 0),
+    *[("inconclusive", shake_hands(), 5, answers) for answers in (1, 2, 3, 4)],
+    ("passed", shake_hands(), 60),
+    ("failed", never_respond, 5),
+    ("failed", never_greet, 5),
+    ("failed", never_greet, 15, 999, 1),
 ]
 with concurrent.futures.ThreadPoolExecutor(len(cases)) as pool:
     list(pool.map(lambda case: expect(*case), cases))
