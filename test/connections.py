@@ -1,6 +1,6 @@
 #!/usr/bin/env python3
 """Runs the built check against courts that hang up or shake hands badly, with real TCP and TLS."""
-import concurrent.futures, hashlib, http.server, json, os, select, ssl, subprocess, threading, time
+import concurrent.futures, hashlib, http.server, json, os, select, socket, ssl, struct, subprocess, threading, time
 
 
 class Court(http.server.BaseHTTPRequestHandler):
@@ -58,12 +58,16 @@ def make_certificates():
     openssl("req -x509 -newkey rsa:2048 -nodes -keyout key.pem -out roots.pem -subj /CN=root")
     openssl("req -new -key key.pem -out request.pem -subj /CN=court -addext subjectAltName=IP:127.0.0.1,DNS:court.example")
     openssl("x509 -req -in request.pem -CA roots.pem -CAkey key.pem -copy_extensions copy -days 1 -out good.pem")
+    openssl("x509 -req -in request.pem -CA roots.pem -CAkey key.pem -copy_extensions copy -days -1 -out expired.pem")
 
 
-def shake_hands(delays=()):
+def shake_hands(delays=(), certificate="good.pem", only_cipher=None):
     """Returns a greeting that waits these seconds before its first handshakes."""
     tls = ssl.SSLContext(ssl.PROTOCOL_TLS_SERVER)
-    tls.load_cert_chain("good.pem", "key.pem")
+    tls.load_cert_chain(certificate, "key.pem")
+    if only_cipher:
+        tls.maximum_version = ssl.TLSVersion.TLSv1_2
+        tls.set_ciphers(only_cipher)
     waits = iter(delays)
 
     def greet(connection):
@@ -71,6 +75,23 @@ def shake_hands(delays=()):
         return tls.wrap_socket(connection, server_side=True)
 
     return greet
+
+
+def hang_up(after=lambda connection: connection, last_words=b"", reset=False):
+    """Returns a greeting that ends the connection, once `after` is done with it."""
+    def greet(accepted):
+        connection = after(accepted)
+        connection.sendall(last_words)
+        connection.setsockopt(socket.SOL_SOCKET, socket.SO_LINGER, struct.pack("ii", reset, 0))
+        connection.close()
+        raise ConnectionAbortedError
+
+    return greet
+
+
+def read_some(connection):
+    connection.recv(65536)
+    return connection
 
 
 def https(greet):
@@ -91,6 +112,13 @@ if __name__ == "__main__":
         ("one never starts, but the next does", https(shake_hands([999])), "passed"),
         ("none ever starts", https(shake_hands([999] * 9)), "failed", 30, 29),
         ("none starts in a short time limit", https(shake_hands([999] * 9)), "failed", 3, 2),
+        ("the probe lacks its cipher", https(shake_hands(only_cipher="AES256-GCM-SHA384")), "inconclusive"),
+        ("it hangs up at once", https(hang_up()), "inconclusive"),
+        ("it resets at once", https(hang_up(reset=True)), "inconclusive"),
+        ("it resets in the handshake", https(hang_up(read_some, reset=True)), "inconclusive"),
+        ("it sends the alert access_denied", https(hang_up(read_some, bytes.fromhex("15030300020231"))), "inconclusive"),
+        ("it hangs up on the request", https(hang_up(lambda connection: read_some(shake_hands()(connection)))), "failed"),
+        ("its certificate has expired", https(shake_hands(certificate="expired.pem")), "failed"),
     ]
     with concurrent.futures.ThreadPoolExecutor(len(cases)) as pool:
         list(pool.map(lambda case: expect(*case), cases))
