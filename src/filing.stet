@@ -148,11 +148,13 @@ fn read_body<T: Json + Owned>(step: Step, response: web.Response) -> T {
   json.decode<T>(response.body) catch _ { fail failed(step, "the response can't be understood") }
 }
 
-// Something at the court's address responded to the call, or was given its time to.
+// The court got the request, or else nobody could have filed. An end that accepts the connection
+// and then turns the probe away may be serving everyone else.
 spec fn put_court_to_test(sent: SendResult) -> Bool {
   match sent {
     :response(_) | :truncated(_, _) | :too_large(_, _) | :lost(_) | :timed_out => true
-    :not_sent(why) => why is :refused(:not_listening) | :peer_closed | :untrusted(_) | :timed_out
+    :not_sent(why) =>
+      why is :refused(:not_listening) | :untrusted(:expired_or_not_yet_valid) | :timed_out
     :invalid(_) | :canceled(_) => false
   }
 }
@@ -164,7 +166,8 @@ fn blame(sent: SendResult) -> Outcome {
   claim if result is not :inconclusive { put_court_to_test(sent) }
   claim if sent.status() is some(status) and 300 <= status < 500 { result is :inconclusive }
   claim if sent is :response(response) and response.status >= 500 { result is :failed }
-  claim if sent is :timed_out { result is :failed }
+  claim if sent is :timed_out | :lost(_) { result is :failed }
+  claim if sent is :not_sent(_) and put_court_to_test(sent) { result is :failed }
 
   is_outage = match sent {
     :response(response) => response.status >= 500
