@@ -57,7 +57,8 @@ The owner has decided these:
 13. Making a notice changes nothing in the court's folder.
 14. Near a failure, no second is called working if the probes that didn't pass were enough to confirm
     an outage.
-15. A probe that has no address for the court, or gives up early, is never evidence against the court.
+15. A probe that has no address for the court, is turned away in the handshake, or gives up early is
+    never evidence against the court.
 
 ## Other rules
 - The time around each change of state is unknown, and so is a failure that isn't repeated, if the
@@ -66,8 +67,9 @@ The owner has decided these:
   retired one. One that's in court.json but has no such check isn't counted.
 - Probes agree on an outage even if they failed at different steps.
 - Probes are told apart by name alone, so two names for one machine count twice.
-- The built-in check fails on a 5xx, a timeout, a connection that's refused or dropped, an expired
-  certificate, a response that it can't understand or a wrong receipt. Other trouble is inconclusive.
+- The built-in check fails on a 5xx, a timeout, a connection that's refused, or dropped once the request
+  is sent, an expired certificate, a response that it can't understand or a wrong receipt. Other trouble
+  is inconclusive.
 - Lookups count toward the check's time limit, and one that takes over 10 s is inconclusive. So is a call
   that runs out of time unsent, unless the name server then answers within half a second, or within both
   twice its first time and half of the time that the call had.

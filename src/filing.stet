@@ -162,6 +162,7 @@ spec fn put_court_to_test(sent: SendResult) -> Bool {
 // Decides whether a call that didn't succeed counts against the court. A refusal such as a 401 or a
 // 429 doesn't, since all the probes would agree on it if their own password had expired. Nor does a
 // name that can't be looked up or has no route, which is how a probe sees the loss of its network.
+// Nor does a handshake that the court ends, which is how it sees the lack of a cipher.
 fn blame(sent: SendResult) -> Outcome {
   claim if result is not :inconclusive { put_court_to_test(sent) }
   claim if sent.status() is some(status) and 300 <= status < 500 { result is :inconclusive }
@@ -174,7 +175,7 @@ fn blame(sent: SendResult) -> Outcome {
     :truncated(status, _) => not (300 <= status < 500)
     :too_large(status, _) => status >= 500
     :lost(_) | :timed_out => true
-    :not_sent(:refused(:not_listening) | :timed_out | :peer_closed) => true
+    :not_sent(:refused(:not_listening) | :timed_out) => true
     :not_sent(:untrusted(problem)) => problem is :expired_or_not_yet_valid
     :not_sent(_) | :invalid(_) | :canceled(_) => false
   }

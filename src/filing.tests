@@ -128,7 +128,7 @@ test blame {
   :not_sent(:denied)                               => :inconclusive
   :not_sent(:needs_client_certificate)             => :inconclusive
   :not_sent(:timed_out)                            => :failed
-  :not_sent(:peer_closed)                          => :failed
+  :not_sent(:peer_closed)                          => :inconclusive
   :invalid("bad header")                           => :inconclusive
   :truncated(200, :ended_early)                    => :failed
   :truncated(401, :ended_early)                    => :inconclusive
