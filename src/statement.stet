@@ -32,10 +32,11 @@ pub fn describe(settings: Court, date: Date, checks: [Check]) -> Text {
     }
   }
 
-  // The other probes' checks count just as they were recorded.
+  // It's still counted as a probe, and the other probes' checks count just as they were recorded.
   claim before Evidence.of(counted) {
     counted.size == checks.size and every i, check in checks {
-      is_faulty(settings, date, check.probe) or counted[i] == check
+      counted[i].probe == check.probe
+        and (is_faulty(settings, date, check.probe) or counted[i] == check)
     }
   }
 
