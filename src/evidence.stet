@@ -98,6 +98,8 @@ pub fn Evidence.near_failures(self, max_gap: Int, span: Span) -> List<Bool> {
   }
 
   failures = @failure_seconds()
+  if failures.is_empty() { return List.filled(span.size(), false) }  // Most days have none.
+
   List.filled_by(
     span.size(),
     at => has_between(failures, span.start + at - max_gap, span.start + at + max_gap),
