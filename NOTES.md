@@ -3,12 +3,14 @@
 ## Questions about the spec
 One is open:
 
-- **Should a notice say what's pending?** The ticket for `deadline --through` gives only `unchanged` and
-  `moves to`, and doesn't mention a day that's undecided or unissued. A bare line would post such a date
-  as final, against rule 9. So those lines end in `, pending a ruling` or `, pending its statement`.
+- **May the check connect to the address that it looked up?** That would need package.stet to allow any
+  host, so it doesn't, and the HTTP client makes its own lookup for each call. This leaves a gap in rule 15:
+  if a name server answers the check's lookups, but misses the client's until the time runs out, that
+  check fails.
 
 The owner has decided these:
 
+- **Should a notice say what's pending?** Yes, in the same words as `deadline`.
 - **Which filing system?** The built-in check speaks a small HTTP API of its own, and a probe can run
   any other program that answers in the same way.
 - **What is a remote probe?** A machine that runs the checks when it's asked, as over ssh, and says
@@ -34,6 +36,7 @@ The owner has decided these:
 - **Is a pause of up to three seconds downtime?** No, since a busy machine makes such pauses.
 - **What if a day's latest file is lost with its copy?** That isn't noticed, which is an accepted limit
   of rule 5: the earlier text is back in force, or the day is issued afresh. No register is kept elsewhere.
+- **What of REVIEWS.md's points 2 to 9, 11 and 12?** They stay as built, as accepted limits.
 
 ## Rules that must always hold
 1. Every second of a day is in exactly one state: working, unavailable or unknown.
@@ -69,7 +72,7 @@ The owner has decided these:
 - Probes are told apart by name alone, so two names for one machine count twice.
 - The built-in check fails on a 5xx, a timeout, a connection that's refused, or dropped once the request
   is sent, an expired certificate, a response that it can't understand or a wrong receipt. Other trouble
-  is inconclusive.
+  is inconclusive. A request is sent once the probe has written it, whether or not the court reads it.
 - Lookups count toward the check's time limit, and one that takes over 10 s is inconclusive. So is a call
   that runs out of time unsent, unless the name server then answers within half a second, or within both
   twice its first time and half of the time that the call had.

@@ -1,4 +1,6 @@
 # Reviews
+The three bugs below have since been fixed, and so have points 1 and 10. The owner accepts the other points
+as limits.
 
 ## 2027-01-08, of 597d5f0
 One bug. I tried these on the built program:
