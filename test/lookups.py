@@ -36,6 +36,7 @@ def serve_names(port, answers, delay):
 def expect(outcome, greet, time_limit, answers=999, delay=0):
     port = serve(greet)
     serve_names(port, answers, delay)
+    all_serving.wait()  # A check's own socket could otherwise take a name server's port.
     redirect = f"strace -f -o /dev/null -e trace=connect --inject=connect:poke_enter=@arg2=0200{port:04x}7f000001"
     answer, seconds = check("https://court.example", time_limit, redirect.split())
     case = (time_limit, answers, delay, answer, seconds)
@@ -65,5 +66,6 @@ cases = [
     ("failed", never_greet, 5),
     ("failed", never_greet, 15, 999, 1),
 ]
+all_serving = threading.Barrier(len(cases), timeout=60)
 with concurrent.futures.ThreadPoolExecutor(len(cases)) as pool:
     list(pool.map(lambda case: expect(*case), cases))
