@@ -1,15 +1,10 @@
 # Notes
 
 ## Questions about the spec
-One is open:
+None is open. The owner has decided these:
 
-- **May the check connect to the address that it looked up?** That would need package.stet to allow any
-  host, so it doesn't, and the HTTP client makes its own lookup for each call. This leaves a gap in rule 15:
-  if a name server answers the check's lookups, but misses the client's until the time runs out, that
-  check fails.
-
-The owner has decided these:
-
+- **May the check connect to the address that it looked up?** No, since package.stet would have to allow
+  any host. So the HTTP client makes its own lookup for each call, which is an accepted limit of rule 15.
 - **Should a notice say what's pending?** Yes, in the same words as `deadline`.
 - **Which filing system?** The built-in check speaks a small HTTP API of its own, and a probe can run
   any other program that answers in the same way.
