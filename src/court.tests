@@ -1,45 +1,61 @@
-import ./samples { court_json, court_json_with, date_of, example_court }
+import ./courts { CourtJson, TimingJson, district_court }
+import ./samples { date_of, example_court }
 
-fn complaint(written: Str, replacement: Str) -> Text {
-  _ = json.decode_strict<Court>(court_json.replace(written, replacement)) catch e { return "{e}" }
+// Says why the district court's settings are refused after this change.
+fn complaint(change: fn(edit CourtJson)) -> Text {
+  var settings = district_court
+  change(edit settings)
+  complaint_about(json.encode(settings))
+}
+
+fn complaint_about(text: Str) -> Text {
+  _ = json.decode_strict<Court>(text) catch e { return "{e}" }
   "accepted"
 }
 
 test "settings that can't be meant are refused, with the reason" {
-  expect complaint("New_York", "Gotham").contains("must be a zone")
-  expect complaint("Example ", `Example\n`).contains("must be one line")
-  expect complaint("Example ", `Example\r`).contains("must be one line")
-  expect complaint("Example ", `Example\u001b[2K`).contains("must be one line")
-  expect complaint("2027-02-25", "0001-02-25").contains("1970 or later")
-  expect complaint("north", "east").contains("the same name")
-  expect complaint("north", "-oProxyCommand").contains("begin with a letter")
-  expect complaint("north", "north;reboot").contains("must be letters, digits")
-  expect complaint(`probes": 2`, `probes": 4`).contains("more than the number of probes")
-  expect complaint(`probes": 2`, `probes": 0`).contains("at least 1")
-  expect complaint("24:00", "24:01").contains("00:00 to 24:00")
-  expect complaint("24:00", "22:00").contains("don't fit")
-  expect complaint("holidays", "holiday").contains("holiday")
-  expect complaint(`"holidays"`, `"timing": {"max_gap": 60}, "holidays"`).contains("max_gap has to")
+  expect complaint(court => court.time_zone = "America/Gotham").contains("must be a zone")
+  for name in ["Example\nCourt", "Example\rCourt", "Example\u{1b}[2KCourt"] {
+    expect complaint(court => court.name = name).contains("must be one line")
+  }
+
+  expect complaint(court => court.first_day = "0001-02-25").contains("1970 or later")
+  expect complaint(court => court.probes[1] = "east").contains("the same name")
+  expect complaint(court => court.probes[1] = "-oProxyCommand").contains("begin with a letter")
+  expect complaint(court => court.probes[1] = "north;reboot").contains("must be letters, digits")
+  expect complaint(court => court.required_probes = 4).contains("more than the number of probes")
+  expect complaint(court => court.required_probes = 0).contains("at least 1")
+  expect complaint(court => court.thresholds[1].until = "24:01").contains("00:00 to 24:00")
+  expect complaint(court => court.thresholds[1].until = "22:00").contains("don't fit")
+  expect complaint(court => court.timing = TimingJson { max_gap: 60 }).contains("max_gap has to")
+
+  misspelled = json.encode(district_court).replace("holidays", "holiday")
+  expect complaint_about(misspelled).contains("holiday")
 }
 
 test "so is timing under which a probe's checks couldn't be joined" {
-  timing = each(`{"check_every": 180}`, `{"probe_timeout": 180}`, `{"after_failure_every": 61}`)
-  expect json.decode_strict<Court>(court_json_with("timing", timing)) fails _
+  timing = each(
+    TimingJson { check_every: 180 },
+    TimingJson { probe_timeout: 180 },
+    TimingJson { after_failure_every: 61 },
+  )
+  expect complaint(court => court.timing = timing) != "accepted"
 }
+
+fn is_zone_accepted(name: Str) -> Bool { complaint(court => court.time_zone = name) == "accepted" }
 
 // Whoever writes what the clocks show in one season may well mean the place, all year round.
 test "a zone can be named by its place, but not by its abbreviation, UTC apart" {
   var abbreviations = Set<Text>()
   for name in tzdata.names() {
-    expect (complaint("America/New_York", name) == "accepted") == (name == "UTC" or name.has('/'))
+    expect is_zone_accepted(name) == (name == "UTC" or name.has('/'))
     local = tzdata.load(name) else panic("it's listed")
     for date in ["2027-01-15", "2027-07-15"] {
       abbreviations.add(local.format("%Z", date_of(date).start_of_day()))
     }
   }
 
-  expect abbreviations.keys().filter(name => complaint("America/New_York", name) == "accepted")
-    == ["UTC"]
+  expect abbreviations.keys().filter(name => is_zone_accepted(name)) == ["UTC"]
 }
 
 test "only the very probe that's named is disregarded" {

@@ -1,28 +1,21 @@
 // These tests run the real main, at a court whose first day is Friday 2025-01-17.
-import server/scenarios {
-  CommandResult, main_host, move_clock, remove_file, run_command, write_file,
-}
+import server/scenarios { CommandResult, main_host, move_clock, remove_file, run_command }
+import ./courts { CourtJson, ThresholdJson, faulty }
 import ./evidence { Check, Outcome }
 import ./samples { moment_of }
-import ./scenes { damage_to, edit_file, output_of, refusal, with_folder }
+import ./scenes { damage_to, edit_court, edit_file, output_of, refusal, set_court, with_folder }
 
 with scenarios
 
-const holiday = `"holidays": ["2025-01-20"]`
-
-fn court_with(settings: Str) -> Text {
-  """
-    \{"name": "Example Court", "time_zone": "America/New_York", "first_day": "2025-01-17",
-    "thresholds": [\{"from": "23:00", "until": "23:05", "seconds": 120}],
-    "probes": ["east", "north"], "required_probes": 2, {settings}}
-    """
+const weekday_court = CourtJson {
+  time_zone: "America/New_York",
+  first_day: "2025-01-17",
+  thresholds: [ThresholdJson { from: "23:00", until: "23:05", seconds: 120 }],
+  probes: ["east", "north"],
 }
 
-fn set_court(settings: Str) { write_file("c/court.json", court_with(settings)) }
-
-fn without_east(day: Int) -> Text {
-  "\"disregard\": [\{\"probe\": \"east\", \"date\": \"2025-01-{day}\"}]"
-}
+// The same court, with a long weekend from the 18th to the 20th.
+const holiday_court = CourtJson { ..weekday_court, holidays: ["2025-01-20"] }
 
 // Both probes check three times from 23:00 to 23:05.
 fn checks_on(day: Int, outcome: Outcome) -> List<Check> {
@@ -42,7 +35,7 @@ fn checks_on(day: Int, outcome: Outcome) -> List<Check> {
 fn with_january(scene: fn()) {
   outages = checks_on(17, :failed) + checks_on(20, :failed)
   checks = outages + checks_on(21, :inconclusive) + checks_on(22, :passed)
-  with_folder(court_with(holiday), checks, scene)
+  with_folder(holiday_court, checks, scene)
 }
 
 fn run_at(moment: Str, command: Str) {
@@ -57,9 +50,9 @@ fn expect_digest(day: Int, digest: Str) {
 
 // Friday is issued as undetermined, and corrected to "may qualify".
 fn issue_through(last_day: Int) {
-  set_court("{holiday}, {without_east(17)}")
+  set_court(CourtJson { ..holiday_court, disregard: [faulty("east", "2025-01-17")] })
   run_at("2025-01-18T05:06:00Z", "issue c")
-  set_court(holiday)
+  set_court(holiday_court)
   run_at(
     "2025-01-18T10:06:00Z",
     "correct c 2025-01-17 --by 'A. Clerk' --reason 'East was sound after all'",
@@ -113,7 +106,7 @@ test "a request goes from its due date, through a ruling, to its deadline" {
 test "a day with no statement goes by the calendar, and never by its checks" {
   with_january(() => {
     issue_through(18)
-    set_court(`"holidays": []`)
+    set_court(weekday_court)
     expect output_of("deadline c 2025-01-17") == """
       2025-01-17  may qualify (correction 1)
       2025-01-18  court closed
@@ -127,17 +120,17 @@ test "a day with no statement goes by the calendar, and never by its checks" {
 
 test "a day whose ruling has lapsed is pending again, even if it has since become a holiday" {
   with_january(() => {
-    edit_file("c/court.json", "2025-01-17", "2025-01-21")
+    edit_court(court => court.first_day = "2025-01-21")
     run_at("2025-01-22T05:06:00Z", "issue c")
     run_at("2025-01-22T10:06:00Z", ruling_on(21, "granted", "The court's own notice"))
-    set_court(without_east(21))
+    set_court(CourtJson { ..weekday_court, disregard: [faulty("east", "2025-01-21")] })
     run_at(
       "2025-01-22T15:06:00Z",
       "correct c 2025-01-21 --by 'A. Clerk' --reason 'East was faulty'",
     )
     expect_digest(21, "2858183f21d189e35d68eabcec328a03743f14063ed58d966f2bec0bc779a08b")
 
-    set_court(`"holidays": ["2025-01-20", "2025-01-21"], ` + without_east(21))
+    edit_court(court => court.holidays = ["2025-01-20", "2025-01-21"])
     expect output_of("deadline c 2025-01-20") == """
       2025-01-20  NOT ISSUED, court closed
       2025-01-21  undetermined (correction 2)
@@ -166,12 +159,12 @@ fn expect_no_deadline(due: Str) {
 
 test "at a court that's never open, only an issued day can be a deadline" {
   with_january(() => {
-    set_court(`"open_on": []`)
+    set_court(CourtJson { ..weekday_court, open_on: [] })
     expect_no_deadline("2025-01-17")
 
-    write_file("c/court.json", court_with(holiday).replace("2025-01-17", "2025-01-21"))
+    set_court(CourtJson { ..holiday_court, first_day: "2025-01-21" })
     run_at("2025-01-22T05:06:00Z", "issue c")
-    set_court(`"open_on": []`)
+    set_court(CourtJson { ..weekday_court, open_on: [] })
     expect output_of("deadline c 2025-01-17").ends_with("Tuesday 2025-01-21, pending a ruling\n")
     expect_no_deadline("2025-01-22")
 
@@ -184,7 +177,7 @@ test "the last date of all can be a deadline, but can't be passed over" {
   with_january(() => {
     expect output_of("deadline c 9999-12-31")
       .ends_with("Friday 9999-12-31, pending its statement\n")
-    set_court(`"holidays": ["9999-12-31"]`)
+    edit_court(court => court.holidays = ["9999-12-31"])
     expect_no_deadline("9999-12-31")
   })
 }
@@ -210,15 +203,15 @@ test "a damaged or unreadable day fails just the walks that reach it, and they p
 // Runs a scene with the owner's statements for 2025-01-16 to 2025-01-24, of which the 19th has
 // none.
 fn with_nine_days(scene: fn()) {
-  settings = court_with(holiday).replace("2025-01-17", "2025-01-16")
+  settings = CourtJson { ..holiday_court, first_day: "2025-01-16" }
   outages = checks_on(17, :failed) + checks_on(23, :failed)
   with_folder(settings, outages + checks_on(16, :passed) + checks_on(24, :passed), () => {
     for day in [16, 17, 18, 20, 21, 22, 23, 24] {
-      write_file("c/court.json", settings.replace("2025-01-16", "2025-01-{day}"))
+      set_court(CourtJson { ..settings, first_day: "2025-01-{day}" })
       run_at("2025-01-{day + 1}T05:06:00Z", "issue c")
     }
 
-    write_file("c/court.json", settings)
+    set_court(settings)
     run_at("2025-01-22T15:00:00Z", ruling_on(21, "granted", "The help desk's log"))
     run_at("2025-01-23T15:00:00Z", ruling_on(22, "denied", "The help desk's log"))
     expect_digest(21, "a375b1eabf7e5a66e597bef40c9f8f3e714d1b9f38f6af32087d66d011b3f2df")
@@ -289,7 +282,7 @@ test "a notice fails as its earliest failing due date does, and prints nothing" 
   with_nine_days(() => {
     expect run_command(notice_for(15, 17)) == refusal("statements begin on 2025-01-16")
 
-    edit_file("c/court.json", holiday, `"open_on": []`)
+    set_court(CourtJson { ..weekday_court, first_day: "2025-01-16", open_on: [] })
     expect run_command(notice_for(22, 27))
       == refusal("no day from 2025-01-25 on could be the deadline")
 
@@ -315,7 +308,7 @@ test "a notice may end on the last date of all, unless that's passed over" {
       9999-12-31  unchanged, pending its statement
 
       """
-    set_court(`"holidays": ["9999-12-31"]`)
+    edit_court(court => court.holidays = ["9999-12-31"])
     expect run_command(command) == refusal("no day from 9999-12-31 on could be the deadline")
   })
 }
@@ -404,17 +397,21 @@ fn model_notice(texts: Map<Int, InForce>, first: Int, last: Int, closed: [Int]) 
 
 // Makes this the only day that's due, and returns whether the action issued anything.
 fn perform(action: Action, day: Int, settings: Settings) -> Bool {
+  date = "2025-01-{day}"
   set_court(match settings {
-    :as_usual => `"holidays": []`
-    :east_disregarded => without_east(day)
-    :on_holiday => "\"holidays\": [\"2025-01-{day}\"]"
+    :as_usual => CourtJson { ..weekday_court, first_day: date }
+    :east_disregarded => CourtJson {
+      ..weekday_court,
+      first_day: date,
+      disregard: [faulty("east", date)],
+    }
+    :on_holiday => CourtJson { ..weekday_court, first_day: date, holidays: [date] }
   })
 
-  edit_file("c/court.json", "2025-01-17", "2025-01-{day}")
   move_clock(moment_of("2025-01-{day + 1}T12:00:00Z") - Clock.now())
   command = match action {
     :issue => "issue c"
-    :correct => "correct c 2025-01-{day} --by A --reason B"
+    :correct => "correct c {date} --by A --reason B"
     :grant => ruling_on(day, "granted", "B")
     :deny => ruling_on(day, "denied", "B")
   }
@@ -440,7 +437,7 @@ test "after any history, every deadline and notice agrees with a plain model" (
       if next is some(text) { texts[day] = text }
     }
 
-    set_court("\"holidays\": [\"2025-01-{closed_day}\"]")
+    set_court(CourtJson { ..weekday_court, holidays: ["2025-01-{closed_day}"] })
     for due in 19..=23 {
       expect output_of("deadline c 2025-01-{due}") == model_deadline(texts, due, [19, closed_day])
       for last in due..=23 {

@@ -1,22 +1,24 @@
 // These tests run the real main on a simulated machine. Each begins on Monday 2027-03-01 at 09:00
 // UTC, which is 04:00 at the court.
 import codec
-import json
 import sha256
 import server/scenarios {
   CommandResult, check_all_or_nothing, check_concurrent, main_host, move_clock, read_file,
   remove_file, wait, run_command, write_file,
 }
+import ./courts { CourtJson, DisregardJson, ThresholdJson, TimingJson, district_court, faulty }
 import ./edition { Edition }
 import ./evidence
-import ./samples { checks_from, court_json, court_json_with, date_of, friday_checks, moment_of }
-import ./scenes { damage_to, edit_file, output_of, refusal, text_of, with_folder }
+import ./samples { checks_from, date_of, friday_checks, moment_of }
+import ./scenes {
+  damage_to, edit_court, edit_file, output_of, refusal, set_court, text_of, with_folder,
+}
 
 with scenarios
 
 // Runs a scene in which the folder c has a record of Friday 2027-02-26, by two probes.
 fn with_record(scene: fn()) {
-  with_folder(court_json, friday_checks(["east", "west"]), scene)
+  with_folder(district_court, friday_checks(["east", "west"]), scene)
 }
 
 // ## Drafts
@@ -49,8 +51,8 @@ test "the first and last seconds of a day are spoken for by checks as far away a
     }
   }
 
-  settings = court_json_with("timing", "\{\"max_gap\": {max_gap}}")
-  with_folder(settings.replace("America/New_York", time_zone), checks, () => {
+  settings = CourtJson { ..district_court, time_zone, timing: TimingJson { max_gap } }
+  with_folder(settings, checks, () => {
     expect output_of("draft c 2027-02-26").contains("0:00:02 unavailable, 23:59:58 unknown.\n")
   })
 }
@@ -71,7 +73,7 @@ test "a day outside the record, or bad settings, are refused" {
     expect run_command("draft c 2027-02-30").exit_code == 2
     expect run_command("draft elsewhere").exit_code == 2
 
-    edit_file("c/court.json", "New_York", "Gotham")
+    edit_court(court => court.time_zone = "America/Gotham")
     expect run_command("draft c") == CommandResult {
       exit_code: 2,
       stderr: "witness: court.json: \"time_zone\": must be a zone such as America/New_York\n",
@@ -83,12 +85,12 @@ test "a zone such as EST, which would be an hour out in summer, is refused" {
   checks = late_checks(failing, failing)
     .filter(check => check.probe is "east" | "north")
     .map(check => evidence.Check { ..check, at: check.at + 24h * 182 + 4h })
-  with_folder(court_of_four().replace("UTC", "America/New_York"), checks, () => {
+  with_folder(CourtJson { ..court_of_four(), time_zone: "America/New_York" }, checks, () => {
     text = output_of("draft c 2025-07-08")
     expect text.contains("Finding: may qualify\n")
     expect text.contains("23:10:00 EDT  23:25:00 EDT   0:15:00  unavailable\n")
 
-    edit_file("c/court.json", "America/New_York", each("EST", "GMT"))
+    edit_court(court => court.time_zone = each("EST", "GMT"))
     expect run_command(each("draft c 2025-07-08", "deadline c 2025-07-08", "issue c"))
       == CommandResult {
         exit_code: 2,
@@ -131,7 +133,8 @@ test "a statement waits for the last check that could bear on its day" {
 }
 
 test "it waits longer at a court whose checks may be further apart, or take longer" {
-  with_folder(court_json_with("timing", `{"max_gap": 900, "probe_timeout": 300}`), [], () => {
+  timing = TimingJson { max_gap: 900, probe_timeout: 300 }
+  with_folder(CourtJson { ..district_court, timing }, [], () => {
     _ = output_of("issue c")
     wait(20h + 1259s)
     expect output_of("issue c") == ""
@@ -173,7 +176,7 @@ test "new settings don't change an issued statement" {
   with_record(() => {
     _ = output_of("issue c")
     issued = output_of("show c 2027-02-26")
-    edit_file("c/court.json", "2027-05-31", "2027-02-26")
+    edit_court(court => court.holidays = ["2027-02-26"])
     expect output_of("issue c") == "" and output_of("show c 2027-02-26") == issued
 
     write_file("c/court.json", "\{")
@@ -193,7 +196,7 @@ test "a statement that was edited by hand isn't shown, or issued again" {
 
 // Runs a scene in which only Sunday 2027-02-28 is due, and there are no checks.
 fn with_one_day(scene: fn()) {
-  with_folder(court_json.replace("2027-02-25", "2027-02-28"), [], scene)
+  with_folder(CourtJson { ..district_court, first_day: "2027-02-28" }, [], scene)
 }
 
 test "whatever fails, a statement is issued whole or not at all" {
@@ -208,13 +211,10 @@ test "two runs at once issue a statement once" {
 
 // In UTC, a day needs its own file of checks and those on either side. The 22nd to the 28th are
 // due.
-fn week_in_utc(settings: Str) -> Text {
-  settings.replace("America/New_York", "UTC").replace(`_day": "2027-02-25`, `_day": "2027-02-22`)
-}
+const week_in_utc = CourtJson { ..district_court, time_zone: "UTC", first_day: "2027-02-22" }
 
-fn week_with_mistypes(days: [Int]) -> Text {
-  entries = days.map(day => entry("East", "2027-02-{day}"))
-  week_in_utc(court_json_with("disregard", "[{entries.join(", ")}]"))
+fn faulty_on(probe: Str, days: [Int]) -> List<DisregardJson> {
+  days.map(day => faulty(probe, "2027-02-{day}"))
 }
 
 fn block_checks(day: Int) { write_file("c/checks/2027-02-{day}.jsonl/in-the-way", "") }
@@ -235,7 +235,7 @@ fn unblock_checks(day: Int) {
 }
 
 test "an unreadable file holds back just the days that need it, until it's mended" {
-  with_folder(week_in_utc(court_json), friday_checks(["east", "west"]), () => {
+  with_folder(week_in_utc, friday_checks(["east", "west"]), () => {
     block_checks(23)
     expect run_command("issue c") == CommandResult {
       exit_code: 3,
@@ -267,7 +267,7 @@ test "an unreadable file holds back just the days that need it, until it's mende
 
 test "a mistyped probe holds back its day, and an unreadable file on any day decides the exit code" {
   blocked = each(21, 25, 28)
-  with_folder(week_with_mistypes([25]), [], () => {
+  with_folder(CourtJson { ..week_in_utc, disregard: faulty_on("East", [25]) }, [], () => {
     block_checks(blocked)
     expect run_command("issue c").exit_code == 3
 
@@ -283,14 +283,16 @@ test "a mistyped probe holds back its day, and an unreadable file on any day dec
 test "a mistyped probe is no reason to hold back a day that's issued, or isn't due" {
   with_one_day(() => {
     _ = output_of("issue c")
-    entries = "[{entry("East", "2027-02-28")}, {entry("East", "2027-03-01")}]"
-    edit_file("c/court.json", `"holidays"`, "\"disregard\": {entries}, \"holidays\"")
+    edit_court(court => court.disregard = [
+      faulty("East", "2027-02-28"),
+      faulty("East", "2027-03-01"),
+    ])
     expect run_command("issue c") == CommandResult { exit_code: 0 }
   })
 }
 
 test "a day that's held back doesn't keep another's copy from being made" {
-  with_folder(week_in_utc(court_json), [], () => {
+  with_folder(week_in_utc, [], () => {
     block_checks(23)
     expect run_command("issue c").exit_code == 3
     remove_file("c/copies/{sunday}")
@@ -337,7 +339,12 @@ test "whichever days are held back, they're named, and the others are issued" (
   unreadable =
     week.filter(day => mishaps.any(((at, _)) => day - place.earlier <= at <= day + place.later))
   held = week.filter(day => unreadable.has(day) or mistyped.has(day))
-  settings = week_with_mistypes(mistyped).replace("UTC", place.time_zone)
+  settings = CourtJson {
+    ..week_in_utc,
+    time_zone: place.time_zone,
+    disregard: faulty_on("East", mistyped),
+  }
+
   with_folder(settings, [], () => {
     for day, mishap in Map.of_pairs(mishaps) {
       match mishap {
@@ -353,7 +360,7 @@ test "whichever days are held back, they're named, and the others are issued" (
       == if held.is_empty() { 0 } else if unreadable.is_empty() { 2 } else { 3 }
 
     for (day, _) in mishaps { unblock_checks(day) }
-    write_file("c/court.json", settings.replace("East", "east"))
+    set_court(CourtJson { ..settings, disregard: faulty_on("east", mistyped) })
     expect days_in(output_of("issue c")) == held
   })
 }
@@ -370,14 +377,14 @@ test "corrections are numbered, and every earlier text is kept" {
     expect run_command(correct_friday)
       == refusal("the statement for 2027-02-26 already agrees with court.json and the record")
 
-    edit_file("c/court.json", "2027-05-31", "2027-02-26")
+    edit_court(court => court.holidays = ["2027-02-26"])
     first = output_of(correct_friday)
     expect first.starts_with("CORRECTION 1 TO THE FILING OUTAGE STATEMENT FOR 2027-02-26\n")
     expect first.contains("Replaces the text with SHA-256: {original.last_bytes(65)}")
     expect first.contains("Corrected by: A. Clerk\nReason: It was a holiday\n")
     expect first.contains("Finding: court closed\n")
 
-    edit_file("c/court.json", "2027-02-26", "2027-05-31")
+    edit_court(court => court.holidays = district_court.holidays)
     second = output_of(correct_friday)
     expect second.starts_with("CORRECTION 2 ") and second.contains("Finding: may qualify\n")
 
@@ -393,7 +400,7 @@ test "the tenth correction comes after the ninth" {
   with_one_day(() => {
     _ = output_of("issue c")
     for number in 1..=11 {
-      edit_file("c/court.json", "Example", "Example {number}")
+      edit_court(court => court.name = "Court {number}")
       expect output_of(correct_sunday).starts_with("CORRECTION {number} TO")
     }
 
@@ -421,7 +428,7 @@ const correct_sunday = "correct c 2027-02-28 --by A --reason B"
 fn with_correction_needed(scene: fn()) {
   with_one_day(() => {
     _ = output_of("issue c")
-    edit_file("c/court.json", "Example", "Eastern")
+    edit_court(court => court.name = "Eastern District Court")
     scene()
   })
 }
@@ -429,7 +436,7 @@ fn with_correction_needed(scene: fn()) {
 // It's still 23:00 on Sunday in Honolulu.
 test "a correction waits for its day to be over, by the corrected settings" {
   with_correction_needed(() => {
-    edit_file("c/court.json", "America/New_York", "Pacific/Honolulu")
+    edit_court(court => court.time_zone = "Pacific/Honolulu")
     too_soon = refusal("by court.json, the checks for 2027-02-28 aren't all in yet")
     expect run_command(correct_sunday) == too_soon
     wait(1h + 329s)
@@ -467,7 +474,7 @@ const deny_sunday = "rule c 2027-02-28 --extension denied --by C --reason D"
 
 // The court is open on Sundays, so with no checks the day is issued as undetermined.
 fn with_ruling_needed(scene: fn()) {
-  with_folder(court_json_with("open_on", `["sun"]`).replace("2027-02-25", "2027-02-28"), [], () => {
+  with_folder(CourtJson { ..district_court, first_day: "2027-02-28", open_on: ["sun"] }, [], () => {
     _ = output_of("issue c")
     scene()
   })
@@ -514,7 +521,7 @@ test "a ruling needs a statement whose finding in force is undetermined" {
         == refusal("no statement has been issued for {date}")
     }
 
-    edit_file("c/court.json", `"sun"`, `"mon"`)
+    edit_court(court => court.open_on = ["mon"])
     _ = output_of(correct_sunday)
     expect run_command(grant_sunday) == refusal("2027-02-28 isn't undetermined: court closed")
   })
@@ -522,7 +529,7 @@ test "a ruling needs a statement whose finding in force is undetermined" {
 
 test "a ruling waits for its day to be due, by the settings as they are now" {
   with_ruling_needed(() => {
-    edit_file("c/court.json", "America/New_York", "Pacific/Honolulu")
+    edit_court(court => court.time_zone = "Pacific/Honolulu")
     wait(1h + 329s)
     expect run_command(grant_sunday)
       == refusal("by court.json, the checks for 2027-02-28 aren't all in yet")
@@ -543,7 +550,8 @@ test "a statement for the last date of all is never due for a ruling or a correc
 
 test "a ruling isn't affected by a new calendar, unreadable checks or a mistyped probe" {
   with_ruling_needed(() => {
-    edit_file("c/court.json", `["sun"]`, "[], \"disregard\": [{entry("East", "2027-02-28")}]")
+    edit_court(court => court.open_on = [])
+    edit_court(court => court.disregard = [faulty("East", "2027-02-28")])
     block_checks(28)
     expect output_of(grant_sunday) == "2027-02-28  undetermined, extension granted (correction 1)\n"
   })
@@ -567,11 +575,11 @@ test "a ruling needs a decision, and a name and a reason of one line each" {
 test "a correction makes the ruling in force lapse, and it doesn't come back" {
   with_ruling_needed(() => {
     for command in [deny_sunday, grant_sunday] { _ = output_of(command) }
-    edit_file("c/court.json", "Example", "Eastern")
+    edit_court(court => court.name = "Eastern District Court")
     expect output_of(correct_sunday).contains("Reason: B\nLapsed: the ruling in correction 2\n\n")
     expect output_of("list c") == "2027-02-28  undetermined (correction 3)\n"
 
-    edit_file("c/court.json", "Eastern", "Example")
+    edit_court(court => court.name = district_court.name)
     expect output_of(correct_sunday).contains("Reason: B\n\n")
     expect output_of("list c") == "2027-02-28  undetermined (correction 4)\n"
     expect output_of(grant_sunday) == "2027-02-28  undetermined, extension granted (correction 5)\n"
@@ -604,7 +612,7 @@ test "whatever fails, a ruling is made whole or not at all" {
 test "a ruling takes turns with another ruling, or with a correction" {
   other = each(grant_sunday, deny_sunday, correct_sunday)
   with_ruling_needed(() => {
-    edit_file("c/court.json", `"sun"`, `"mon"`)
+    edit_court(court => court.open_on = ["mon"])
     check_concurrent(grant_sunday, other, reads: ["show c 2027-02-28"])
   })
 }
@@ -617,17 +625,15 @@ const correct_tuesday = "correct c 2025-01-07 --by 'The clerk' --reason 'The eas
 const draft_heading =
   "DRAFT, NOT AN ISSUED STATEMENT\nTime that hasn't been checked yet is unknown.\n\n"
 
-fn entry(probe: Str, date: Str) -> Text {
-  "\{\"probe\": {json.encode(probe)}, \"date\": \"{date}\"}"
-}
-
 // A court whose days may qualify if filing was unavailable from 23:00 to 23:02.
-fn court_disregarding(entries: [Text]) -> Text {
-  """
-    \{"name": "Example Court", "time_zone": "UTC", "first_day": "2025-01-06",
-    "thresholds": [\{"from": "23:00", "until": "23:02", "seconds": 120}],
-    "probes": ["east", "north", "west"], "required_probes": 2, "disregard": [{entries.join(", ")}]}
-    """
+fn court_disregarding(disregard: List<DisregardJson>) -> CourtJson {
+  CourtJson {
+    time_zone: "UTC",
+    first_day: "2025-01-06",
+    thresholds: [ThresholdJson { from: "23:00", until: "23:02", seconds: 120 }],
+    probes: ["east", "north", "west"],
+    disregard,
+  }
 }
 
 // Each probe checks at both ends of those two minutes, on Tuesday 2025-01-07.
@@ -711,7 +717,7 @@ fn unknown_on_tuesday(names: Str) -> CommandResult {
 }
 
 test "a mistyped probe stops its day's draft and correction, but not show or list" {
-  settings = court_disregarding([entry("East", "2025-01-07")])
+  settings = court_disregarding([faulty("East", "2025-01-07")])
   with_folder(settings, tuesday_checks(["east", "north"], :failed), () => {
     issued = save_tuesday()
     expect run_command(correct_tuesday) == unknown_on_tuesday(`"East"`)
@@ -719,20 +725,20 @@ test "a mistyped probe stops its day's draft and correction, but not show or lis
     expect output_of("show c 2025-01-07") == issued
     expect output_of("list c") == "2025-01-06  NOT ISSUED\n2025-01-07  may qualify\n"
 
-    edit_file("c/court.json", "East", "east")
+    edit_court(court => court.disregard = [faulty("east", "2025-01-07")])
     expect output_of(correct_tuesday).contains("Finding: undetermined\n")
   })
 }
 
 test "a day isn't changed by another's mistyped probe, or by disregarding one that never ran" {
-  settings = court_disregarding([each(entry("East", "2025-01-06"), entry("west", "2025-01-07"))])
+  settings = court_disregarding([each(faulty("East", "2025-01-06"), faulty("west", "2025-01-07"))])
   with_folder(settings, tuesday_checks(["east", "north"], :failed), () => {
     expect output_of(draft_tuesday) == draft_heading + tuesday_outage
   })
 }
 
 test "a retired probe can be disregarded" {
-  settings = court_disregarding([entry("south", "2025-01-07")])
+  settings = court_disregarding([faulty("south", "2025-01-07")])
   with_folder(settings, tuesday_checks(["north", "south"], :failed), () => {
     expect output_of(draft_tuesday)
       == draft_heading + tuesday_undetermined([
@@ -744,7 +750,7 @@ test "a retired probe can be disregarded" {
 }
 
 test "a disregarded probe's passes can't rule a day out" {
-  settings = court_disregarding([entry("east", "2025-01-07")])
+  settings = court_disregarding([faulty("east", "2025-01-07")])
   with_folder(settings, tuesday_checks(["east", "north"], :passed), () => {
     expect output_of(draft_tuesday)
       == draft_heading + tuesday_undetermined([
@@ -770,13 +776,13 @@ test "a retired probe is known by any check within max_gap of the day, and by no
     number: 1,
   }
 
-  with_folder(court_disregarding([entry("south", "2025-01-07")]), [check], () => {
+  with_folder(court_disregarding([faulty("south", "2025-01-07")]), [check], () => {
     expect run_command(draft_tuesday).exit_code == exit_code
   })
 }
 
 test "each of a day's mistaken names is given" {
-  entries = ["north", "eas", "east", "east-2"].map(name => entry(name, "2025-01-07"))
+  entries = ["north", "eas", "east", "east-2"].map(name => faulty(name, "2025-01-07"))
   with_folder(court_disregarding(entries), tuesday_checks(["east"], :failed), () => {
     expect run_command(draft_tuesday) == unknown_on_tuesday(`"eas", "east-2"`)
   })
@@ -784,14 +790,14 @@ test "each of a day's mistaken names is given" {
 
 test "a name that no probe could have is mistaken like any other, and stops no other day" {
   (name, shown) = each(("east ", `"east "`), ("", `""`), ("éast", `"éast"`), ("a\nb", `"a\nb"`))
-  with_folder(court_disregarding([entry(name, "2025-01-07")]), [], () => {
+  with_folder(court_disregarding([faulty(name, "2025-01-07")]), [], () => {
     expect run_command(draft_tuesday) == unknown_on_tuesday(shown)
     expect run_command("draft c 2025-01-06").exit_code == 0
   })
 }
 
 test "the other refusals come before a mistyped probe" {
-  entries = ["2025-01-05", "2025-01-07", "2030-01-01"].map(date => entry("East", date))
+  entries = ["2025-01-05", "2025-01-07", "2030-01-01"].map(date => faulty("East", date))
   with_folder(court_disregarding(entries), [], () => {
     expect run_command("draft c 2025-01-05") == refusal("statements begin on 2025-01-06")
     expect run_command("draft c 2030-01-01") == refusal("2030-01-01 hasn't begun")
@@ -829,13 +835,14 @@ fn late_checks(east: Str, north: Str) -> List<evidence.Check> {
 }
 
 // Two of four probes have to agree, and a day may qualify after ten minutes on end.
-fn court_of_four(disregarded: [Text] = []) -> Text {
-  """
-    \{"name": "Example Court", "time_zone": "UTC", "first_day": "2025-01-06",
-    "thresholds": [\{"from": "23:00", "until": "23:30", "seconds": 600, "continuous": true}],
-    "probes": ["east", "north", "south", "west"], "required_probes": 2,
-    "disregard": [{disregarded.map(probe => entry(probe, "2025-01-07")).join(", ")}]}
-    """
+fn court_of_four(disregarded: [Text] = []) -> CourtJson {
+  CourtJson {
+    time_zone: "UTC",
+    first_day: "2025-01-06",
+    thresholds: [ThresholdJson { from: "23:00", until: "23:30", seconds: 600, continuous: true }],
+    probes: ["east", "north", "south", "west"],
+    disregard: disregarded.map(probe => faulty(probe, "2025-01-07")),
+  }
 }
 
 // Returns the finding, the thresholds and the periods in Tuesday's draft.
@@ -1093,7 +1100,7 @@ test "the list has the finding that's in force for each day, and goes on past da
   with_record(() => {
     expect output_of("list c") == "" and run_command("list elsewhere").exit_code == 2
     _ = output_of("issue c")
-    edit_file("c/court.json", "2027-05-31", "2027-02-26")
+    edit_court(court => court.holidays = ["2027-02-26"])
     _ = output_of(correct_friday)
     edit_file("c/statements/2027-02-27.txt", "court closed", "may qualify")
     expect run_command("list c") == CommandResult {
@@ -1111,7 +1118,7 @@ test "the list has the finding that's in force for each day, and goes on past da
 }
 
 test "the list shows each hole from the first day up to the latest that was issued" {
-  with_folder(week_in_utc(court_json), [], () => {
+  with_folder(week_in_utc, [], () => {
     for day in [24, 28] { block_checks(day) }
     _ = run_command("issue c")
     listed = """
@@ -1124,11 +1131,11 @@ test "the list shows each hole from the first day up to the latest that was issu
       """
     expect output_of("list c") == listed
 
-    edit_file("c/court.json", "2027-02-22", "2027-02-21")
+    edit_court(court => court.first_day = "2027-02-21")
     expect output_of("list c") == "2027-02-21  NOT ISSUED\n{listed}"
 
     // A statement from before the first day is still listed, but a hole there isn't.
-    edit_file("c/court.json", "2027-02-21", "2027-02-24")
+    edit_court(court => court.first_day = "2027-02-24")
     expect output_of("list c") == listed.replace("2027-02-23  NOT ISSUED\n", "")
 
     // A statement that's lost was still issued.

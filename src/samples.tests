@@ -2,6 +2,7 @@
 import json
 import time
 import ./court { Court }
+import ./courts { district_court }
 import ./evidence { Check, Outcome }
 import ./timeline { State }
 
@@ -37,29 +38,7 @@ pub fn states_from(picture: Str) -> List<State> {
 
 pub fn date_of(text: Str) -> time.Date { time.Date.parse(text) else panic("that's a date") }
 
-// A court whose days may qualify after an hour's outage past noon, or ten minutes on end past
-// 23:00.
-pub const court_json = """
-  \{
-    "name": "Example District Court",
-    "time_zone": "America/New_York",
-    "first_day": "2027-02-25",
-    "holidays": ["2027-05-31"],
-    "thresholds": [
-      \{"from": "12:00", "seconds": 3600},
-      \{"from": "23:00", "until": "24:00", "seconds": 600, "continuous": true}
-    ],
-    "probes": ["east", "north", "west"],
-    "required_probes": 2
-  }
-  """
-
-// Adds one of the optional settings, whose value is in JSON.
-pub fn court_json_with(setting: Str, value: Str) -> Text {
-  court_json.replace(`"holidays"`, "\"{setting}\": {value}, \"holidays\"")
-}
-
-pub fn example_court() -> Court { json.decode_strict<Court>(court_json) }
+pub fn example_court() -> Court { json.decode_strict<Court>(json.encode(district_court)) }
 
 pub fn moment_of(text: Str) -> Moment { time.parse(text) else panic("that's a time") }
 

@@ -2,18 +2,20 @@
 import json
 import time
 import server/scenarios { CommandResult, read_file, run_command, write_file }
+import ./courts { CourtJson }
 import ./evidence
 import ./main
 
 // Runs a scene in which the folder c has these settings and checks.
-pub fn with_folder(settings: Str, checks: [evidence.Check], scene: fn()) {
-  var logs = Map<Text, Text>()
+pub fn with_folder(settings: CourtJson, checks: [evidence.Check], scene: fn()) {
+  var texts = Map<Text, Text>()
+  texts["c/court.json"] = json.encode(settings)
   for check in checks {
-    logs.get_or_insert("c/checks/{time.date(check.at)}.jsonl", "").add("{json.encode(check)}\n")
+    texts.get_or_insert("c/checks/{time.date(check.at)}.jsonl", "").add("{json.encode(check)}\n")
   }
 
-  var files: List<(Str, [u8])> = [("c/court.json", settings.bytes)]
-  for path, lines in logs { files.push((path, lines.bytes)) }
+  var files = List<(Str, [u8])>()
+  for path, text in texts { files.push((path, text.bytes)) }
   scenarios.run(main.main, autostart: false, files: files, scene)
 }
 
@@ -23,6 +25,14 @@ pub fn edit_file(path: Str, written: Str, replacement: Str) {
   text = text_of(path)
   expect text.contains(written)
   write_file(path, text.replace(written, replacement))
+}
+
+pub fn set_court(settings: CourtJson) { write_file("c/court.json", json.encode(settings)) }
+
+pub fn edit_court(change: fn(edit CourtJson)) {
+  var settings = json.decode<CourtJson>(text_of("c/court.json"))
+  change(edit settings)
+  set_court(settings)
 }
 
 pub fn output_of(arguments: Str) -> Text {

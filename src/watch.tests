@@ -6,9 +6,9 @@ import server/scenarios {
   HostProcess, main_host, move_clock, power_loss, read_file, run_command, set_disk_fault,
   start_command, wait, write_file,
 }
+import ./courts { CourtJson, TimingJson, district_court, faulty }
 import ./evidence { Check }
-import ./main
-import ./samples { court_json, court_json_with }
+import ./scenes { set_court, with_folder }
 
 with scenarios
 
@@ -32,8 +32,8 @@ fn set_all(script: Script) { set_probes(script, script, script) }
 
 fn start_watch() -> HostProcess { start_command("watch c --via reach") }
 
-fn with_witness(settings: Str = court_json, scene: fn(HostProcess)) {
-  scenarios.run(main.main, autostart: false, files: [("c/court.json", settings.bytes)], () => {
+fn with_witness(settings: CourtJson = district_court, scene: fn(HostProcess)) {
+  with_folder(settings, [], () => {
     set_all(passing())
     scene(start_watch())
   })
@@ -70,8 +70,14 @@ test "an outage is narrowed down by the faster checks" {
 }
 
 test "the watch keeps to the court's own timing" {
-  timing = `{"check_every": 30, "after_failure_every": 4, "stay_alert_for": 10, "probe_timeout": 5}`
-  with_witness(court_json_with("timing", timing), witness => {
+  timing = TimingJson {
+    check_every: 30,
+    after_failure_every: 4,
+    stay_alert_for: 10,
+    probe_timeout: 5,
+  }
+
+  with_witness(CourtJson { ..district_court, timing }, witness => {
     wait(65s)
     set_all(failing())
     wait(30s)
@@ -119,12 +125,12 @@ test "probes that are all slow to answer aren't taken for a pause of the witness
 }
 
 test "one probe that fails is no outage, whichever it is" {
-  faulty = each("east", "north", "west")
+  odd_one = each("east", "north", "west")
   with_witness(_ => {
-    Exec.register("reach", failing(), [faulty])
+    Exec.register("reach", failing(), [odd_one])
     wait(65s)
     expect periods() == ["04:00:01 working", "04:01:00 unknown"]
-    expect recorded().all(check => (check.outcome is :failed) == (check.probe == faulty))
+    expect recorded().all(check => (check.outcome is :failed) == (check.probe == odd_one))
   })
 }
 
@@ -253,17 +259,14 @@ test "a clerk can rule and give a deadline while the watch runs" {
 const every_second = 3600
 
 // It's 23:00 on Sunday 2027-02-28 at this court, which is open every day.
-fn late_court() -> Text {
-  court_json
-    .replace("America/New_York", "Pacific/Honolulu")
-    .replace(
-      `"holidays"`,
-      `"open_on": ["mon", "tue", "wed", "thu", "fri", "sat", "sun"], "holidays"`,
-    )
+const late_court = CourtJson {
+  ..district_court,
+  time_zone: "Pacific/Honolulu",
+  open_on: ["mon", "tue", "wed", "thu", "fri", "sat", "sun"],
 }
 
 test "the watch issues the days that it missed, and then each day soon after midnight" {
-  with_witness(late_court(), witness => {
+  with_witness(late_court, witness => {
     wait(49m, every_second)
     set_all(failing())
     wait(15m, every_second)
@@ -277,13 +280,13 @@ test "the watch issues the days that it missed, and then each day soon after mid
 }
 
 test "a broken court.json delays the statements, but not the checks" {
-  with_witness(late_court(), witness => {
+  with_witness(late_court, witness => {
     wait(55m, every_second)
     write_file("c/court.json", "\{")
     wait(15m, every_second)
     expect witness.stderr().contains("can't issue statements: court.json")
 
-    write_file("c/court.json", late_court().replace("2027-05-31", "2027-02-28"))
+    set_court(CourtJson { ..late_court, holidays: ["2027-02-28"] })
     wait(1m)
     text = run_command("show c 2027-02-28").stdout
     expect text.contains("Finding: court closed\n") and text.contains("In all: 0:59:59 working")
@@ -291,11 +294,11 @@ test "a broken court.json delays the statements, but not the checks" {
 }
 
 test "the watch goes on past days that are held back, and issues them once they're mended" {
-  with_witness(late_court(), witness => {
+  with_witness(late_court, witness => {
     wait(1s)
     write_file("c/checks/2027-02-23.jsonl", "")
     main_host().edit_disk(disk => disk.denied.push("c/checks/2027-02-23.jsonl"))
-    write_file("c/court.json", late_court().replace("2027-02-25", "2027-02-22"))
+    set_court(CourtJson { ..late_court, first_day: "2027-02-22" })
     wait(1m)
     for day in [22, 23] {
       expect witness.stderr().count("2027-02-{day} is held back: \"c/checks/2027-02-23.jsonl\"")
@@ -311,15 +314,18 @@ test "the watch goes on past days that are held back, and issues them once they'
   })
 }
 
+fn court_disregarding(probe: Str) -> CourtJson {
+  disregard = ["2027-02-26", "2027-03-01"].map(date => faulty(probe, date))
+  CourtJson { ..district_court, disregard }
+}
+
 test "a mistyped probe delays its own day's statement, but not the others or the checks" {
-  entries = `[{"probe": "East", "date": "2027-02-26"}, {"probe": "East", "date": "2027-03-01"}]`
-  settings = court_json_with("disregard", entries)
-  with_witness(settings, witness => {
+  with_witness(court_disregarding("East"), witness => {
     wait(65s)
     expect witness.stderr().count("2027-02-26 is held back: court.json disregards") == 2
     expect witness.stderr().count("issued ") == 3
 
-    write_file("c/court.json", settings.replace("East", "east"))
+    set_court(court_disregarding("east"))
     wait(1m)
     expect witness.stderr().count("issued 2027-02-26") == 1
     expect periods() == ["04:00:01 working", "04:01:20 unknown"]
