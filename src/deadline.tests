@@ -2,7 +2,7 @@
 import server/scenarios { CommandResult, main_host, move_clock, remove_file, run_command }
 import ./courts { CourtJson, ThresholdJson, faulty }
 import ./evidence { Check, Outcome }
-import ./samples { moment_of }
+import ./samples { checks_at, moment_of, moments_from }
 import ./scenes { damage_to, edit_court, edit_file, output_of, refusal, set_court, with_folder }
 
 with scenarios
@@ -19,16 +19,8 @@ const holiday_court = CourtJson { ..weekday_court, holidays: ["2025-01-20"] }
 
 // Both probes check three times from 23:00 to 23:05.
 fn checks_on(day: Int, outcome: Outcome) -> List<Check> {
-  step: evidence.Step? = if outcome is :failed { :upload } else { none }
-  var checks = List<Check>()
-  for number in 0..3 {
-    at = moment_of("2025-01-{day}T23:00:00-05:00") + 150s * number
-    for probe in ["east", "north"] {
-      checks.push(Check { at, probe, outcome, step, shift: "{day}", number })
-    }
-  }
-
-  checks
+  moments = moments_from("2025-01-{day}T23:00:00-05:00", "2025-01-{day}T23:05:00-05:00", 150s)
+  checks_at(moments, ["east", "north"], outcome)
 }
 
 // Runs a scene in which there are checks, but no statements yet.

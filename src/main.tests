@@ -9,7 +9,7 @@ import server/scenarios {
 import ./courts { CourtJson, DisregardJson, ThresholdJson, TimingJson, district_court, faulty }
 import ./edition { Edition }
 import ./evidence
-import ./samples { checks_from, date_of, friday_checks, moment_of }
+import ./samples { checks_at, checks_from, date_of, friday_checks, moment_of, moments_from }
 import ./scenes {
   damage_to, edit_court, edit_file, output_of, refusal, set_court, text_of, with_folder,
 }
@@ -44,15 +44,8 @@ test "the first and last seconds of a day are spoken for by checks as far away a
     last_second,
     last_second + 1s * max_gap,
   ]
-  var checks = List<evidence.Check>()
-  for number, at in moments {
-    for probe in ["east", "west"] {
-      checks.push(evidence.Check { at, probe, outcome: :failed, shift: "s", number })
-    }
-  }
-
   settings = CourtJson { ..district_court, time_zone, timing: TimingJson { max_gap } }
-  with_folder(settings, checks, () => {
+  with_folder(settings, checks_at(moments, ["east", "west"], :failed), () => {
     expect output_of("draft c 2027-02-26").contains("0:00:02 unavailable, 23:59:58 unknown.\n")
   })
 }
@@ -81,11 +74,11 @@ test "a day outside the record, or bad settings, are refused" {
   })
 }
 
+// In EST, this outage would seem to be over before the threshold's hours begin at 23:00.
 test "a zone such as EST, which would be an hour out in summer, is refused" {
-  checks = late_checks(failing, failing)
-    .filter(check => check.probe is "east" | "north")
-    .map(check => evidence.Check { ..check, at: check.at + 24h * 182 + 4h })
-  with_folder(CourtJson { ..court_of_four(), time_zone: "America/New_York" }, checks, () => {
+  outage = moments_from("2025-07-08T23:10:00-04:00", "2025-07-08T23:25:00-04:00", 1m)
+  settings = CourtJson { ..district_court, first_day: "2025-07-08" }
+  with_folder(settings, checks_at(outage, ["east", "north"], :failed), () => {
     text = output_of("draft c 2025-07-08")
     expect text.contains("Finding: may qualify\n")
     expect text.contains("23:10:00 EDT  23:25:00 EDT   0:15:00  unavailable\n")
@@ -638,16 +631,7 @@ fn court_disregarding(disregard: List<DisregardJson>) -> CourtJson {
 
 // Each probe checks at both ends of those two minutes, on Tuesday 2025-01-07.
 fn tuesday_checks(probes: [Str], outcome: evidence.Outcome) -> List<evidence.Check> {
-  step: evidence.Step? = if outcome is :failed { :upload } else { none }
-  var checks = List<evidence.Check>()
-  for number in 1..=2 {
-    at = moment_of("2025-01-07T23:00:00Z") + 2m * (number - 1)
-    for probe in probes {
-      checks.push(evidence.Check { at, probe, outcome, step, shift: "a-0", number })
-    }
-  }
-
-  checks
+  checks_at(moments_from("2025-01-07T23:00:00Z", "2025-01-07T23:02:00Z", 2m), probes, outcome)
 }
 
 const tuesday_outage = """
@@ -768,15 +752,8 @@ test "a retired probe is known by any check within max_gap of the day, and by no
     ("2025-01-08T00:03:00Z", 0),
     ("2025-01-08T00:03:01Z", 2),
   )
-  check = evidence.Check {
-    at: moment_of(at),
-    probe: "south",
-    outcome: :inconclusive,
-    shift: "s",
-    number: 1,
-  }
-
-  with_folder(court_disregarding([faulty("south", "2025-01-07")]), [check], () => {
+  checks = checks_at([moment_of(at)], ["south"], :inconclusive)
+  with_folder(court_disregarding([faulty("south", "2025-01-07")]), checks, () => {
     expect run_command(draft_tuesday).exit_code == exit_code
   })
 }
@@ -951,8 +928,8 @@ test "a probe is counted if it has a check within max_gap of the day, even if it
     ("2025-01-08T00:03:01Z", "does not qualify"),
   )
   probe = each("east", "retired")
-  check = evidence.Check { at: moment_of(at), probe, outcome: :passed, shift: "s", number: 1 }
-  with_folder(court_of_four(), late_checks("", failing) + [check], () => {
+  lone_check = checks_at([moment_of(at)], [probe], :passed)
+  with_folder(court_of_four(), late_checks("", failing) + lone_check, () => {
     expect judged_tuesday().starts_with("Finding: {expected}\n")
   })
 }

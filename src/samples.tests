@@ -42,6 +42,26 @@ pub fn example_court() -> Court { json.decode_strict<Court>(json.encode(district
 
 pub fn moment_of(text: Str) -> Moment { time.parse(text) else panic("that's a time") }
 
+// Makes a check by each probe at each of these moments, in a shift of their own. If they fail, it's
+// at the upload.
+pub fn checks_at(moments: [Moment], probes: [Str], outcome: Outcome) -> List<Check> {
+  step: evidence.Step? = if outcome is :failed { :upload } else { none }
+  var checks = List<Check>()
+  for index, at in moments {
+    for probe in probes {
+      checks.push(Check { at, probe, outcome, step, shift: "from {moments[0]}", number: index + 1 })
+    }
+  }
+
+  checks
+}
+
+// Returns the moments from `first` through `last`, this far apart.
+pub fn moments_from(first: Str, last: Str, apart: Duration) -> List<Moment> {
+  intervals = (moment_of(last) - moment_of(first)).seconds() / apart.seconds()
+  List.filled_by(intervals + 1, index => moment_of(first) + apart * index)
+}
+
 // Makes a check a minute by each of these probes, from just before Friday 2027-02-26 in New York
 // until just after it. Uploads fail from 14:00 to 15:10, and the witness is down from 03:00 to
 // 04:00.
