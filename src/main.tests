@@ -1,25 +1,23 @@
 // These tests run the real main on a simulated machine. Each begins on Monday 2027-03-01 at 09:00
 // UTC, which is 04:00 at the court.
-import codec
-import sha256
 import server/scenarios {
   CommandResult, check_all_or_nothing, check_concurrent, main_host, move_clock, read_file,
   remove_file, wait, run_command, write_file,
 }
 import ./courts { CourtJson, DisregardJson, ThresholdJson, TimingJson, district_court, faulty }
 import ./edition { Edition }
+import ./end_to_end/february {
+  block_checks, correct_friday, correct_sunday, expect_damage, grant_sunday, sunday_correction_file,
+  sunday_file, week_in_utc, with_correction_needed, with_one_day, with_record,
+}
 import ./evidence
 import ./samples { checks_at, checks_from, date_of, friday_checks, moment_of, moments_from }
 import ./scenes {
-  damage_to, edit_court, edit_file, output_of, refusal, set_court, text_of, with_folder,
+  damage_to, draft_heading, edit_court, edit_file, output_of, refusal, set_court, text_of,
+  with_folder, with_good_digest,
 }
 
 with scenarios
-
-// Runs a scene in which the folder c has a record of Friday 2027-02-26, by two probes.
-fn with_record(scene: fn()) {
-  with_folder(district_court, friday_checks(["east", "west"]), scene)
-}
 
 // ## Drafts
 
@@ -187,11 +185,6 @@ test "a statement that was edited by hand isn't shown, or issued again" {
   })
 }
 
-// Runs a scene in which only Sunday 2027-02-28 is due, and there are no checks.
-fn with_one_day(scene: fn()) {
-  with_folder(CourtJson { ..district_court, first_day: "2027-02-28" }, [], scene)
-}
-
 test "whatever fails, a statement is issued whole or not at all" {
   with_one_day(() => check_all_or_nothing("issue c", reads: ["show c 2027-02-28"]))
 }
@@ -202,15 +195,9 @@ test "two runs at once issue a statement once" {
 
 // ## Days that are held back
 
-// In UTC, a day needs its own file of checks and those on either side. The 22nd to the 28th are
-// due.
-const week_in_utc = CourtJson { ..district_court, time_zone: "UTC", first_day: "2027-02-22" }
-
 fn faulty_on(probe: Str, days: [Int]) -> List<DisregardJson> {
   days.map(day => faulty(probe, "2027-02-{day}"))
 }
-
-fn block_checks(day: Int) { write_file("c/checks/2027-02-{day}.jsonl/in-the-way", "") }
 
 fn deny_checks(day: Int) {
   path = "c/checks/2027-02-{day}.jsonl"
@@ -288,9 +275,9 @@ test "a day that's held back doesn't keep another's copy from being made" {
   with_folder(week_in_utc, [], () => {
     block_checks(23)
     expect run_command("issue c").exit_code == 3
-    remove_file("c/copies/{sunday}")
+    remove_file("c/copies/{sunday_file}")
     expect run_command("issue c").exit_code == 3
-    expect read_file("c/copies/{sunday}") == text_of("c/statements/{sunday}")
+    expect read_file("c/copies/{sunday_file}") == text_of("c/statements/{sunday_file}")
   })
 }
 
@@ -360,8 +347,6 @@ test "whichever days are held back, they're named, and the others are issued" (
 
 // ## Corrections
 
-const correct_friday = "correct c 2027-02-26 --by 'A. Clerk' --reason 'It was a holiday'"
-
 test "corrections are numbered, and every earlier text is kept" {
   with_record(() => {
     expect run_command(correct_friday) == refusal("no statement has been issued for 2027-02-26")
@@ -416,16 +401,6 @@ test "a correction needs a name and a reason, each of one line" {
   })
 }
 
-const correct_sunday = "correct c 2027-02-28 --by A --reason B"
-
-fn with_correction_needed(scene: fn()) {
-  with_one_day(() => {
-    _ = output_of("issue c")
-    edit_court(court => court.name = "Eastern District Court")
-    scene()
-  })
-}
-
 // It's still 23:00 on Sunday in Honolulu.
 test "a correction waits for its day to be over, by the corrected settings" {
   with_correction_needed(() => {
@@ -462,7 +437,6 @@ test "of two clerks who make the same correction at once, only one does" {
 
 // ## Rulings
 
-const grant_sunday = "rule c 2027-02-28 --extension granted --by A --reason B"
 const deny_sunday = "rule c 2027-02-28 --extension denied --by C --reason D"
 
 // The court is open on Sundays, so with no checks the day is issued as undetermined.
@@ -490,7 +464,7 @@ test "a ruling is the next correction, and repeats the description word for word
       """
     ruling = with_good_digest(original.replace(heading, new_heading))
     expect output_of("show c 2027-02-28") == ruling
-    expect read_file("c/copies/{sunday_corrected}") == ruling
+    expect read_file("c/copies/{sunday_correction_file}") == ruling
     expect output_of("show c 2027-02-28 --correction 0") == original
   })
 }
@@ -592,9 +566,9 @@ test "a ruling that's lost or edited leaves its day damaged" {
   is_lost = each(true, false)
   with_ruling_needed(() => {
     _ = output_of(deny_sunday)
-    path = "c/statements/{sunday_corrected}"
+    path = "c/statements/{sunday_correction_file}"
     if is_lost { remove_file(path) } else { edit_file(path, "denied", "granted") }
-    expect_damage(damage_to(sunday_corrected))
+    expect_damage(damage_to(sunday_correction_file))
   })
 }
 
@@ -614,9 +588,6 @@ test "a ruling takes turns with another ruling, or with a correction" {
 
 const draft_tuesday = "draft c 2025-01-07"
 const correct_tuesday = "correct c 2025-01-07 --by 'The clerk' --reason 'The east probe was faulty'"
-
-const draft_heading =
-  "DRAFT, NOT AN ISSUED STATEMENT\nTime that hasn't been checked yet is unknown.\n\n"
 
 // A court whose days may qualify if filing was unavailable from 23:00 to 23:02.
 fn court_disregarding(disregard: List<DisregardJson>) -> CourtJson {
@@ -936,27 +907,15 @@ test "a probe is counted if it has a check within max_gap of the day, even if it
 
 // ## Lost files
 
-const sunday = "2027-02-28.txt"
-const sunday_corrected = "2027-02-28.correction-1.txt"
-
 fn dispute_over(file: Str) -> CommandResult {
   message = "{file} and its copy differ, and either could be the one that was issued"
   CommandResult { exit_code: 4, stderr: "witness: {message}\n" }
 }
 
-// No command may take an earlier text for the one in force, or issue another in the file's place.
-fn expect_damage(damaged: CommandResult) {
-  expect output_of("issue c") == ""
-  expect run_command(correct_sunday) == damaged
-  expect run_command(grant_sunday) == damaged
-  expect run_command("show c 2027-02-28") == damaged
-  expect run_command("list c") == CommandResult { ..damaged, stdout: "2027-02-28  DAMAGED\n" }
-}
-
 test "the loss of a day's latest text is noticed, and its copy brings it back" {
-  file = each(sunday, sunday_corrected)
+  file = each(sunday_file, sunday_correction_file)
   with_correction_needed(() => {
-    if file == sunday_corrected { _ = output_of(correct_sunday) }
+    if file == sunday_correction_file { _ = output_of(correct_sunday) }
     issued = output_of("show c 2027-02-28")
     remove_file("c/statements/{file}")
     expect_damage(damage_to(file))
@@ -970,31 +929,31 @@ test "the loss of a day's latest text is noticed, and its copy brings it back" {
 test "so is the loss of the whole folder of statements" {
   with_correction_needed(() => {
     _ = output_of(correct_sunday)
-    for file in [sunday, sunday_corrected] { remove_file("c/statements/{file}") }
+    for file in [sunday_file, sunday_correction_file] { remove_file("c/statements/{file}") }
     remove_file("c/statements")
     expect run_command("list c").exit_code == 4
-    expect_damage(damage_to(sunday))
+    expect_damage(damage_to(sunday_file))
   })
 }
 
 test "so is another text in a statement's place, even with a good digest" {
   with_correction_needed(() => {
     other = Edition.original(date_of("2027-02-28"), Clock.now(), "Finding: may qualify\n")
-    write_file("c/statements/{sunday}", other.text)
-    expect_damage(dispute_over(sunday))
+    write_file("c/statements/{sunday_file}", other.text)
+    expect_damage(dispute_over(sunday_file))
   })
 }
 
 test "a true statement isn't blamed for another text in its copy's place" {
   with_correction_needed(() => {
     other = Edition.original(date_of("2027-02-28"), Clock.now(), "Finding: may qualify\n")
-    write_file("c/copies/{sunday}", other.text)
-    expect run_command("show c 2027-02-28") == dispute_over(sunday)
+    write_file("c/copies/{sunday_file}", other.text)
+    expect run_command("show c 2027-02-28") == dispute_over(sunday_file)
   })
 }
 
 test "whatever befalls one file, no other is blamed and no other text is shown" {
-  (folder, file) = (each("statements", "copies"), each(sunday, sunday_corrected))
+  (folder, file) = (each("statements", "copies"), each(sunday_file, sunday_correction_file))
   mishap = each("removed", "emptied", "edited", "forged")
   with_correction_needed(() => {
     issued = output_of(correct_sunday)
@@ -1015,21 +974,15 @@ test "whatever befalls one file, no other is blamed and no other text is shown" 
   })
 }
 
-fn with_good_digest(text: Str) -> Text {
-  label = "SHA-256 of the lines above: "
-  (above, _) = text.cut_text(label)
-  "{above}{label}{codec.hex(sha256.sha256(above))}\n"
-}
-
 test "a damaged copy is named, and is made again once it's removed" {
   with_one_day(() => {
     _ = output_of("issue c")
-    edit_file("c/copies/{sunday}", "court closed", "may qualify")
-    expect_damage(damage_to("copies/{sunday}"))
+    edit_file("c/copies/{sunday_file}", "court closed", "may qualify")
+    expect_damage(damage_to("copies/{sunday_file}"))
 
-    remove_file("c/copies/{sunday}")
+    remove_file("c/copies/{sunday_file}")
     expect output_of("issue c") == ""
-    expect read_file("c/copies/{sunday}") == output_of("show c 2027-02-28")
+    expect read_file("c/copies/{sunday_file}") == output_of("show c 2027-02-28")
   })
 }
 
@@ -1037,12 +990,12 @@ test "statements that have no copies still count, and get them from the next iss
   (command, exit_code) = each(("issue c", 0), (correct_sunday, 1))
   with_correction_needed(() => {
     corrected = output_of(correct_sunday)
-    for file in [sunday, sunday_corrected] { remove_file("c/copies/{file}") }
+    for file in [sunday_file, sunday_correction_file] { remove_file("c/copies/{file}") }
     remove_file("c/copies")
     expect output_of("show c 2027-02-28") == corrected
 
     expect run_command(command).exit_code == exit_code
-    for file in [sunday, sunday_corrected] {
+    for file in [sunday_file, sunday_correction_file] {
       expect read_file("c/copies/{file}") == text_of("c/statements/{file}")
     }
   })
@@ -1055,8 +1008,8 @@ test "copies that can't be read aren't taken for none" {
 
     remove_file("c/copies")
     _ = output_of("issue c")
-    remove_file("c/copies/{sunday}")
-    write_file("c/copies/{sunday}/in-the-way", "")
+    remove_file("c/copies/{sunday_file}")
+    write_file("c/copies/{sunday_file}/in-the-way", "")
     expect run_command("list c").exit_code == 3
   })
 }
@@ -1064,10 +1017,10 @@ test "copies that can't be read aren't taken for none" {
 test "a damaged statement isn't copied" {
   with_one_day(() => {
     _ = output_of("issue c")
-    remove_file("c/copies/{sunday}")
-    edit_file("c/statements/{sunday}", "court closed", "may qualify")
-    expect_damage(damage_to(sunday))
-    expect read_file("c/copies/{sunday}") is none
+    remove_file("c/copies/{sunday_file}")
+    edit_file("c/statements/{sunday_file}", "court closed", "may qualify")
+    expect_damage(damage_to(sunday_file))
+    expect read_file("c/copies/{sunday_file}") is none
   })
 }
 

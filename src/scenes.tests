@@ -1,10 +1,15 @@
 // Helpers for the tests that run the real main on a simulated machine.
+import codec
 import json
+import sha256
 import time
 import server/scenarios { CommandResult, read_file, run_command, write_file }
 import ./courts { CourtJson }
 import ./evidence
 import ./main
+
+pub const draft_heading =
+  "DRAFT, NOT AN ISSUED STATEMENT\nTime that hasn't been checked yet is unknown.\n\n"
 
 // Runs a scene in which the folder c has these settings and checks.
 pub fn with_folder(settings: CourtJson, checks: [evidence.Check], scene: fn()) {
@@ -33,6 +38,13 @@ pub fn edit_court(change: fn(edit CourtJson)) {
   var settings = json.decode<CourtJson>(text_of("c/court.json"))
   change(edit settings)
   set_court(settings)
+}
+
+// Ends the text with the right digest, in place of any that it has.
+pub fn with_good_digest(text: Str) -> Text {
+  label = "SHA-256 of the lines above: "
+  (above, _) = text.cut_text(label)
+  "{above}{label}{codec.hex(sha256.sha256(above))}\n"
 }
 
 pub fn output_of(arguments: Str) -> Text {
