@@ -1,147 +1,23 @@
-// These tests run the real main on a simulated machine. Each begins on Monday 2027-03-01 at 09:00
-// UTC, which is 04:00 at the court.
+// Tests the settings that every command refuses. The commands' own tests are in end_to_end/, and in
+// the tests of deadline, watch and filing.
 import server/scenarios {
-  CommandResult, check_all_or_nothing, check_concurrent, main_host, move_clock, read_file,
-  remove_file, wait, run_command, write_file,
+  CommandResult, check_all_or_nothing, check_concurrent, move_clock, read_file, remove_file,
+  run_command, wait, write_file,
 }
-import ./courts { CourtJson, DisregardJson, ThresholdJson, TimingJson, district_court, faulty }
+import ./courts { CourtJson, DisregardJson, ThresholdJson, district_court, faulty }
 import ./edition { Edition }
 import ./end_to_end/february {
   block_checks, correct_friday, correct_sunday, expect_damage, grant_sunday, sunday_correction_file,
   sunday_file, week_in_utc, with_correction_needed, with_one_day, with_record,
 }
-import ./evidence
-import ./samples { checks_at, checks_from, date_of, friday_checks, moment_of, moments_from }
+import ./evidence { Check, Outcome }
+import ./samples { checks_at, checks_from, date_of, moment_of, moments_from }
 import ./scenes {
-  damage_to, draft_heading, edit_court, edit_file, output_of, refusal, set_court, text_of,
-  with_folder, with_good_digest,
+  damage_to, draft_heading, edit_court, edit_file, output_of, refusal, text_of, with_folder,
+  with_good_digest,
 }
 
 with scenarios
-
-// ## Drafts
-
-test "a draft covers the court's day, from the files of two dates" {
-  with_record(() => {
-    text = output_of("draft c 2027-02-26")
-    expect text.starts_with("DRAFT") and text.contains("Finding: may qualify\n")
-    expect text.contains("In all: 21:48:00 working, 1:10:00 unavailable, 1:02:00 unknown.\n")
-    expect output_of("draft c").contains("Day: Monday 2027-03-01")
-  })
-}
-
-// In UTC, the checks on either side of the day are in other files.
-test "the first and last seconds of a day are spoken for by checks as far away as max_gap allows" {
-  max_gap = each(180, 900)
-  (time_zone, offset) = each(("America/New_York", "-05:00"), ("UTC", "Z"))
-  first_second_ends = moment_of("2027-02-26T00:00:01{offset}")
-  last_second = moment_of("2027-02-26T23:59:59{offset}")
-  moments = [
-    first_second_ends - 1s * max_gap,
-    first_second_ends,
-    last_second,
-    last_second + 1s * max_gap,
-  ]
-  settings = CourtJson { ..district_court, time_zone, timing: TimingJson { max_gap } }
-  with_folder(settings, checks_at(moments, ["east", "west"], :failed), () => {
-    expect output_of("draft c 2027-02-26").contains("0:00:02 unavailable, 23:59:58 unknown.\n")
-  })
-}
-
-test "a damaged line in the record becomes unknown time" {
-  with_record(() => {
-    edit_file("c/checks/2027-02-26.jsonl", `19:30:00.000Z","probe":"east"`, "\u{0}\u{0}")
-    result = run_command("draft c 2027-02-26")
-    expect result.stdout.contains("14:29:00 EST  14:31:00 EST  0:02:00  unknown\n")
-    expect result.stderr.contains("damaged lines left out: 1\n")
-  })
-}
-
-test "a day outside the record, or bad settings, are refused" {
-  with_record(() => {
-    expect run_command("draft c 2027-02-24") == refusal("statements begin on 2027-02-25")
-    expect run_command("draft c 9999-12-31") == refusal("9999-12-31 hasn't begun")
-    expect run_command("draft c 2027-02-30").exit_code == 2
-    expect run_command("draft elsewhere").exit_code == 2
-
-    edit_court(court => court.time_zone = "America/Gotham")
-    expect run_command("draft c") == CommandResult {
-      exit_code: 2,
-      stderr: "witness: court.json: \"time_zone\": must be a zone such as America/New_York\n",
-    }
-  })
-}
-
-// In EST, this outage would seem to be over before the threshold's hours begin at 23:00.
-test "a zone such as EST, which would be an hour out in summer, is refused" {
-  outage = moments_from("2025-07-08T23:10:00-04:00", "2025-07-08T23:25:00-04:00", 1m)
-  settings = CourtJson { ..district_court, first_day: "2025-07-08" }
-  with_folder(settings, checks_at(outage, ["east", "north"], :failed), () => {
-    text = output_of("draft c 2025-07-08")
-    expect text.contains("Finding: may qualify\n")
-    expect text.contains("23:10:00 EDT  23:25:00 EDT   0:15:00  unavailable\n")
-
-    edit_court(court => court.time_zone = each("EST", "GMT"))
-    expect run_command(each("draft c 2025-07-08", "deadline c 2025-07-08", "issue c"))
-      == CommandResult {
-        exit_code: 2,
-        stderr: "witness: court.json: \"time_zone\": must be a zone such as America/New_York\n",
-      }
-  })
-}
-
-// ## Issuing
-
-test "each day that's over gets one statement, even if the witness never ran" {
-  with_record(() => {
-    expect run_command("show c 2027-02-26")
-      == refusal("no statement has been issued for 2027-02-26")
-    expect output_of("issue c") == """
-      issued 2027-02-25: undetermined
-      issued 2027-02-26: may qualify
-      issued 2027-02-27: court closed
-      issued 2027-02-28: court closed
-
-      """
-    expect output_of("issue c") == ""
-
-    text = output_of("show c 2027-02-26")
-    expect text.starts_with(
-      "FILING OUTAGE STATEMENT FOR 2027-02-26\nIssued: 2027-03-01 09:00:00 UTC"
-    )
-    expect read_file("c/statements/2027-02-26.txt") == text
-  })
-}
-
-test "a statement waits for the last check that could bear on its day" {
-  with_record(() => {
-    _ = output_of("issue c")
-    wait(20h + 329s)
-    expect output_of("issue c") == ""
-    wait(1s)
-    expect output_of("issue c") == "issued 2027-03-01: undetermined\n"
-  })
-}
-
-test "it waits longer at a court whose checks may be further apart, or take longer" {
-  timing = TimingJson { max_gap: 900, probe_timeout: 300 }
-  with_folder(CourtJson { ..district_court, timing }, [], () => {
-    _ = output_of("issue c")
-    wait(20h + 1259s)
-    expect output_of("issue c") == ""
-    wait(1s)
-    expect output_of("issue c") == "issued 2027-03-01: undetermined\n"
-  })
-}
-
-test "a record that can't be read isn't taken for a day with no checks" {
-  obstacle = each("c/checks", "c/checks/2027-02-28.jsonl/in-the-way")
-  with_one_day(() => {
-    write_file(obstacle, "")
-    expect run_command("issue c").exit_code == 3
-    expect output_of("list c") == ""
-  })
-}
 
 test "no command takes a mistyped folder for a court's" {
   folder = each("elsewhere", "c/statements", ".")
@@ -163,185 +39,21 @@ test "no command takes a mistyped folder for a court's" {
   })
 }
 
-test "new settings don't change an issued statement" {
-  with_record(() => {
-    _ = output_of("issue c")
-    issued = output_of("show c 2027-02-26")
-    edit_court(court => court.holidays = ["2027-02-26"])
-    expect output_of("issue c") == "" and output_of("show c 2027-02-26") == issued
+// In EST, this outage would seem to be over before the threshold's hours begin at 23:00.
+test "a zone such as EST, which would be an hour out in summer, is refused" {
+  outage = moments_from("2025-07-08T23:10:00-04:00", "2025-07-08T23:25:00-04:00", 1m)
+  settings = CourtJson { ..district_court, first_day: "2025-07-08" }
+  with_folder(settings, checks_at(outage, ["east", "north"], :failed), () => {
+    text = output_of("draft c 2025-07-08")
+    expect text.contains("Finding: may qualify\n")
+    expect text.contains("23:10:00 EDT  23:25:00 EDT   0:15:00  unavailable\n")
 
-    write_file("c/court.json", "\{")
-    expect output_of("show c 2027-02-26") == issued
-  })
-}
-
-test "a statement that was edited by hand isn't shown, or issued again" {
-  with_record(() => {
-    _ = output_of("issue c")
-    edit_file("c/statements/2027-02-25.txt", "undetermined", "may qualify")
-    expect output_of("issue c") == ""
-    expect run_command("show c 2027-02-25")
-      == CommandResult { exit_code: 4, stderr: "witness: 2027-02-25.txt isn't as it was issued\n" }
-  })
-}
-
-test "whatever fails, a statement is issued whole or not at all" {
-  with_one_day(() => check_all_or_nothing("issue c", reads: ["show c 2027-02-28"]))
-}
-
-test "two runs at once issue a statement once" {
-  with_one_day(() => check_concurrent("issue c", "issue c", reads: ["show c 2027-02-28"]))
-}
-
-// ## Days that are held back
-
-fn faulty_on(probe: Str, days: [Int]) -> List<DisregardJson> {
-  days.map(day => faulty(probe, "2027-02-{day}"))
-}
-
-fn deny_checks(day: Int) {
-  path = "c/checks/2027-02-{day}.jsonl"
-  write_file(path, "")
-  main_host().edit_disk(disk => disk.denied.push(path))
-}
-
-fn unblock_checks(day: Int) {
-  path = "c/checks/2027-02-{day}.jsonl"
-  remove_file("{path}/in-the-way")
-  main_host().edit_disk(disk => {
-    _ = disk.folders.swap_remove(path)
-    disk.denied.retain(each => each != path)
-  })
-}
-
-test "an unreadable file holds back just the days that need it, until it's mended" {
-  with_folder(week_in_utc, friday_checks(["east", "west"]), () => {
-    block_checks(23)
-    expect run_command("issue c") == CommandResult {
-      exit_code: 3,
-      stdout: """
-        issued 2027-02-25: undetermined
-        issued 2027-02-26: may qualify
-        issued 2027-02-27: court closed
-        issued 2027-02-28: court closed
-
-        """,
-      stderr: """
-        witness: 2027-02-22 is held back: "c/checks/2027-02-23.jsonl": it's a folder
-        witness: 2027-02-23 is held back: "c/checks/2027-02-23.jsonl": it's a folder
-        witness: 2027-02-24 is held back: "c/checks/2027-02-23.jsonl": it's a folder
-
-        """,
-    }
-
-    unblock_checks(23)
-    expect output_of("issue c") == """
-      issued 2027-02-22: undetermined
-      issued 2027-02-23: undetermined
-      issued 2027-02-24: undetermined
-
-      """
-    expect output_of("show c 2027-02-23").starts_with("FILING OUTAGE STATEMENT FOR 2027-02-23\n")
-  })
-}
-
-test "a mistyped probe holds back its day, and an unreadable file on any day decides the exit code" {
-  blocked = each(21, 25, 28)
-  with_folder(CourtJson { ..week_in_utc, disregard: faulty_on("East", [25]) }, [], () => {
-    block_checks(blocked)
-    expect run_command("issue c").exit_code == 3
-
-    unblock_checks(blocked)
-    result = run_command("issue c")
-    expect result.exit_code == 2
-    expect result.stderr
-      == "witness: 2027-02-25 is held back: "
-        + "court.json disregards an unknown probe on 2027-02-25: \"East\"\n"
-  })
-}
-
-test "a mistyped probe is no reason to hold back a day that's issued, or isn't due" {
-  with_one_day(() => {
-    _ = output_of("issue c")
-    edit_court(court => court.disregard = [
-      faulty("East", "2027-02-28"),
-      faulty("East", "2027-03-01"),
-    ])
-    expect run_command("issue c") == CommandResult { exit_code: 0 }
-  })
-}
-
-test "a day that's held back doesn't keep another's copy from being made" {
-  with_folder(week_in_utc, [], () => {
-    block_checks(23)
-    expect run_command("issue c").exit_code == 3
-    remove_file("c/copies/{sunday_file}")
-    expect run_command("issue c").exit_code == 3
-    expect read_file("c/copies/{sunday_file}") == text_of("c/statements/{sunday_file}")
-  })
-}
-
-test "an issued day whose checks can't be read any more isn't held back, or corrected" {
-  with_correction_needed(() => {
-    block_checks(28)
-    expect run_command("issue c") == CommandResult { exit_code: 0 }
-    expect run_command(correct_sunday).exit_code == 3
-    expect output_of("list c") == "2027-02-28  court closed\n"
-  })
-}
-
-// A day at each place needs the files from this many dates before its own to this many after.
-table Place | time_zone: Str     | earlier: Int | later: Int {
-  greenwich | "UTC"              | 1            | 1
-  new_york  | "America/New_York" | 0            | 1
-  tokyo     | "Asia/Tokyo"       | 1            | 0
-}
-
-type DayOfMonth = Int where 21 <= it <= 28
-type Mishap = folder_in_the_way | access_denied
-type Days = List<DayOfMonth> where it.size <= 3
-type Mishaps = List<(DayOfMonth, Mishap)> where it.size <= 3
-
-// Returns the day of February that each line names first.
-fn days_in(output: Str) -> List<Int> {
-  output.lines().map(line => {
-    (_, rest) = line.cut_text("2027-02-")
-    (rest else panic("it names a date"))[..2].to_int() else panic("that's a day")
-  })
-}
-
-test "whichever days are held back, they're named, and the others are issued" (
-  place: Place,
-  mishaps: Mishaps,
-  mistyped: Days,
-) {
-  week = [22, 23, 24, 25, 26, 27, 28]
-  unreadable =
-    week.filter(day => mishaps.any(((at, _)) => day - place.earlier <= at <= day + place.later))
-  held = week.filter(day => unreadable.has(day) or mistyped.has(day))
-  settings = CourtJson {
-    ..week_in_utc,
-    time_zone: place.time_zone,
-    disregard: faulty_on("East", mistyped),
-  }
-
-  with_folder(settings, [], () => {
-    for day, mishap in Map.of_pairs(mishaps) {
-      match mishap {
-        :folder_in_the_way => block_checks(day)
-        :access_denied => deny_checks(day)
+    edit_court(court => court.time_zone = each("EST", "GMT"))
+    expect run_command(each("draft c 2025-07-08", "deadline c 2025-07-08", "issue c"))
+      == CommandResult {
+        exit_code: 2,
+        stderr: "witness: court.json: \"time_zone\": must be a zone such as America/New_York\n",
       }
-    }
-
-    result = run_command("issue c")
-    expect days_in(result.stdout) == week.filter(day => not held.has(day))
-    expect days_in(result.stderr) == held
-    expect result.exit_code
-      == if held.is_empty() { 0 } else if unreadable.is_empty() { 2 } else { 3 }
-
-    for (day, _) in mishaps { unblock_checks(day) }
-    set_court(CourtJson { ..settings, disregard: faulty_on("east", mistyped) })
-    expect days_in(output_of("issue c")) == held
   })
 }
 
@@ -601,7 +313,7 @@ fn court_disregarding(disregard: List<DisregardJson>) -> CourtJson {
 }
 
 // Each probe checks at both ends of those two minutes, on Tuesday 2025-01-07.
-fn tuesday_checks(probes: [Str], outcome: evidence.Outcome) -> List<evidence.Check> {
+fn tuesday_checks(probes: [Str], outcome: Outcome) -> List<Check> {
   checks_at(moments_from("2025-01-07T23:00:00Z", "2025-01-07T23:02:00Z", 2m), probes, outcome)
 }
 
@@ -771,12 +483,12 @@ const failing = "++++++++++xxxxxxxxxxxxxxxx+++++"
 const silent = "???????????????????????????????"
 
 // Makes a check a minute from 23:00 on Tuesday, by each probe's picture. South and west pass.
-fn late_checks(east: Str, north: Str) -> List<evidence.Check> {
+fn late_checks(east: Str, north: Str) -> List<Check> {
   checks = checks_from("east", east)
     + checks_from("north", north)
     + checks_from("south", passing)
     + checks_from("west", passing)
-  checks.map(check => evidence.Check {
+  checks.map(check => Check {
     ..check,
     at: moment_of("2025-01-07T23:00:00Z") + 1m * check.at.seconds(),
   })
