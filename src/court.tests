@@ -33,7 +33,7 @@ test "settings that can't be meant are refused, with the reason" {
   expect complaint_about(misspelled).contains("holiday")
 }
 
-test "so is timing under which a probe's checks couldn't be joined" {
+test "timing under which a probe's checks couldn't be joined is refused" {
   timing = each(
     TimingJson { check_every: 180 },
     TimingJson { probe_timeout: 180 },

@@ -35,7 +35,7 @@ fn run_at(moment: Str, command: Str) {
   _ = output_of(command)
 }
 
-// The digests are those of the owner's examples, so these tests have the very same texts.
+// A digest covers a whole text, so this pins the day's statement word for word.
 fn expect_digest(day: Int, digest: Str) {
   expect output_of("show c 2025-01-{day}").ends_with("{digest}\n")
 }
@@ -192,8 +192,9 @@ test "a damaged or unreadable day fails just the walks that reach it, and they p
 
 // ## Notices
 
-// Runs a scene with the owner's statements for 2025-01-16 to 2025-01-24, of which the 19th has
-// none.
+// Runs a scene in which each day from 2025-01-16 to 2025-01-24 is issued, except the 19th. The 17th
+// and the 23rd may qualify, and the clerk has granted an extension for the 21st and denied one for
+// the 22nd.
 fn with_nine_days(scene: fn()) {
   settings = CourtJson { ..holiday_court, first_day: "2025-01-16" }
   outages = checks_on(17, :failed) + checks_on(23, :failed)
@@ -371,7 +372,7 @@ fn model_deadline(texts: Map<Int, InForce>, due: Int, closed: [Int]) -> Text {
   }
 }
 
-// Copies out the end of each due date's own answer, as the clerk used to by hand.
+// Takes each due date's line from the end of the answer for that date alone.
 fn model_notice(texts: Map<Int, InForce>, first: Int, last: Int, closed: [Int]) -> Text {
   var notice = ""
   for due in first..=last {

@@ -79,7 +79,7 @@ test "a court that breaks at any step fails the check there" {
   })
 }
 
-test "so does a maintenance page" {
+test "a maintenance page at any step fails the check there" {
   step = each(Step.all)
   with_court(() => {
     set_peer_behavior("court", Behavior { path: path_of(step), body: "<h1>Back soon</h1>" })
@@ -87,7 +87,7 @@ test "so does a maintenance page" {
   })
 }
 
-test "so do a court that isn't listening, and a receipt that's wrong or never comes" {
+test "a check fails if the court isn't listening, or the receipt is wrong or never comes" {
   with_court(() => {
     set_peer_behavior("court", Behavior { path: path_of(:receipt), body: `{"sha256": "00"}` })
     expect checked() == (:failed, :receipt)
@@ -110,7 +110,7 @@ test "a probe that's turned away, or isn't set up, doesn't blame the court" {
 }
 
 // If the redirect were followed, the page that it leads to would count as a failure.
-test "nor does one that's refused at any step, or sent to a page for signing in" {
+test "a probe that's refused at any step, or sent to a page for signing in, doesn't blame the court" {
   (step, status) = (each(Step.all), each(302, 303, 307, 401, 403))
   headers: List<(Text, Text)> = [("location", "/login")]
   with_court(() => {

@@ -25,7 +25,7 @@ test "the probes all check at the start, and then take turns" {
     == [[1, 60, 120, 180, 240, 300], [1, 20, 80, 140, 200, 260], [1, 40, 100, 160, 220, 280]]
 }
 
-test "one failure speeds them all up, until the court has been well for a while" {
+test "one failure speeds up every probe, until the court has been well for a while" {
   seconds = turns(:failed, 70, 90)
   expect seconds[2]
     == [1, 40, 80, 90, 100, 110, 120, 130, 140, 150, 160, 170, 180, 190, 200, 220, 280]

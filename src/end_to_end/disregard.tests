@@ -167,7 +167,7 @@ test "a name that no probe could have is mistaken like any other, and stops no o
   })
 }
 
-test "the other refusals come before a mistyped probe" {
+test "draft and correct give any other refusal or failure before they name a mistyped probe" {
   entries = ["2025-01-05", "2025-01-07", "2030-01-01"].map(date => faulty("East", date))
   with_folder(court_disregarding(entries), [], () => {
     expect run_command("draft c 2025-01-05") == refusal("statements begin on 2025-01-06")

@@ -39,7 +39,7 @@ test "a statement waits for the last check that could bear on its day" {
   })
 }
 
-test "it waits longer at a court whose checks may be further apart, or take longer" {
+test "a statement waits longer at a court whose checks may be further apart, or take longer" {
   timing = TimingJson { max_gap: 900, probe_timeout: 300 }
   with_folder(CourtJson { ..district_court, timing }, [], () => {
     _ = output_of("issue c")

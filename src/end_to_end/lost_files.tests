@@ -29,7 +29,7 @@ test "the loss of a day's latest text is noticed, and its copy brings it back" {
   })
 }
 
-test "so is the loss of the whole folder of statements" {
+test "the loss of the whole folder of statements is noticed" {
   with_correction_needed(() => {
     _ = output_of(correct_sunday)
     for file in [sunday_file, sunday_correction_file] { remove_file("c/statements/{file}") }
@@ -39,7 +39,7 @@ test "so is the loss of the whole folder of statements" {
   })
 }
 
-test "so is another text in a statement's place, even with a good digest" {
+test "another text in a statement's place is noticed, even with a good digest" {
   with_correction_needed(() => {
     other = Edition.original(date_of("2027-02-28"), Clock.now(), "Finding: may qualify\n")
     write_file("c/statements/{sunday_file}", other.text)
