@@ -3,7 +3,9 @@ import server/scenarios { CommandResult, main_host, move_clock, remove_file, run
 import ./courts { CourtJson, ThresholdJson, faulty }
 import ./evidence { Check, Outcome }
 import ./samples { checks_at, moment_of, moments_from }
-import ./scenes { damage_to, edit_court, edit_file, output_of, refusal, set_court, with_folder }
+import ./scenes {
+  damage_to, edit_court, edit_file, output_of, refusal, run_at, set_court, with_folder,
+}
 
 with scenarios
 
@@ -28,11 +30,6 @@ fn with_january(scene: fn()) {
   outages = checks_on(17, :failed) + checks_on(20, :failed)
   checks = outages + checks_on(21, :inconclusive) + checks_on(22, :passed)
   with_folder(holiday_court, checks, scene)
-}
-
-fn run_at(moment: Str, command: Str) {
-  move_clock(moment_of(moment) - Clock.now())
-  _ = output_of(command)
 }
 
 // A digest covers a whole text, so this pins the day's statement word for word.

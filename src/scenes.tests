@@ -3,10 +3,11 @@ import codec
 import json
 import sha256
 import time
-import server/scenarios { CommandResult, read_file, run_command, write_file }
+import server/scenarios { CommandResult, move_clock, read_file, run_command, write_file }
 import ./courts { CourtJson }
 import ./evidence
 import ./main
+import ./samples { moment_of }
 
 pub const draft_heading =
   "DRAFT, NOT AN ISSUED STATEMENT\nTime that hasn't been checked yet is unknown.\n\n"
@@ -53,10 +54,20 @@ pub fn output_of(arguments: Str) -> Text {
   result.stdout
 }
 
+pub fn run_at(moment: Str, command: Str) {
+  move_clock(moment_of(moment) - Clock.now())
+  _ = output_of(command)
+}
+
 pub fn refusal(message: Str) -> CommandResult {
   CommandResult { exit_code: 1, stderr: "witness: {message}\n" }
 }
 
 pub fn damage_to(file: Str) -> CommandResult {
   CommandResult { exit_code: 4, stderr: "witness: {file} isn't as it was issued\n" }
+}
+
+pub fn dispute_over(file: Str) -> CommandResult {
+  message = "{file} and its copy differ, and either could be the one that was issued"
+  CommandResult { exit_code: 4, stderr: "witness: {message}\n" }
 }

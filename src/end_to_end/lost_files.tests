@@ -2,18 +2,13 @@
 import server/scenarios { CommandResult, read_file, remove_file, run_command, write_file }
 import ../edition { Edition }
 import ../samples { date_of }
-import ../scenes { damage_to, edit_file, output_of, text_of, with_good_digest }
+import ../scenes { damage_to, dispute_over, edit_file, output_of, text_of, with_good_digest }
 import ./february {
   correct_sunday, expect_damage, sunday_correction_file, sunday_file, with_correction_needed,
   with_one_day,
 }
 
 with scenarios
-
-fn dispute_over(file: Str) -> CommandResult {
-  message = "{file} and its copy differ, and either could be the one that was issued"
-  CommandResult { exit_code: 4, stderr: "witness: {message}\n" }
-}
 
 test "the loss of a day's latest text is noticed, and its copy brings it back" {
   file = each(sunday_file, sunday_correction_file)
