@@ -39,8 +39,8 @@ pub fn check(account: Account, time_limit: Duration) -> Answer {
   with Http = client.new_pool(quiet: true) {
     {
       account.look_up(:sign_in, time_limit)
-      lookup_time = Clock.monotonic() - began
-      attempt = Attempt { account, deadline: began + time_limit, lookup_time }
+      first_lookup_time = Clock.monotonic() - began
+      attempt = Attempt { account, deadline: began + time_limit, first_lookup_time }
       session = attempt.sign_in()
       receipt = attempt.wait_for_receipt(session, attempt.upload(session, document))
       if receipt.sha256.lower_ascii() != codec.hex(sha256.sha256(document)) {
@@ -68,13 +68,14 @@ fn Account.look_up(self, step: Step, time_limit: Duration) {
   fail Answer { outcome: :inconclusive, step, note: "the lookup of the court's address {why}" }
 }
 
-type Attempt {
-  account: read Account,
-  deadline: MonotonicTime,
-  lookup_time: Duration,  // how long the check's first lookup took
-}
+type Attempt { account: read Account, deadline: MonotonicTime, first_lookup_time: Duration }
 
 fn Attempt.time_left(self) -> Duration { @deadline - Clock.monotonic() }
+
+// With no more than this left, it's too late to ask the court again.
+const shortest_useful_time = 1s
+
+fn Attempt.is_out_of_time(self) -> Bool { @time_left() <= shortest_useful_time }
 
 fn Attempt.sign_in(self) -> Session {
   request = web.Request { method: "POST", body: :json(json.encode(SignIn { user: @account.user })) }
@@ -86,13 +87,17 @@ fn Attempt.upload(self, session: Session, document: Str) -> Filing {
   read_body<Filing>(:upload, @send_signed_in(:upload, "/filings", session, request))
 }
 
+const receipt_interval = 1s
+
 // The court responds with 202 until the receipt is ready.
 fn Attempt.wait_for_receipt(self, session: Session, filing: Filing) -> Receipt {
   loop {
     response = @send_signed_in(:receipt, "/filings/{filing.id}/receipt", session, web.Request {})
     if response.status != 202 { return read_body<Receipt>(:receipt, response) }
-    if @time_left() <= 1s { fail failed(:receipt, "none came in time") }
-    if tasks.sleep(1s) is not :woke { fail Answer { outcome: :inconclusive, note: "interrupted" } }
+    if @is_out_of_time() { fail failed(:receipt, "none came in time") }
+    if tasks.sleep(receipt_interval) is not :woke {
+      fail Answer { outcome: :inconclusive, note: "interrupted" }
+    }
   }
 }
 
@@ -111,9 +116,7 @@ fn Attempt.send_signed_in(
   })
 }
 
-// The client allows a TLS handshake no more than this, whatever it's asked for.
-const longest_handshake = 25s
-
+// Ends the check unless the call succeeds.
 fn Attempt.send(
   self,
   step: Step,
@@ -121,26 +124,55 @@ fn Attempt.send(
   auth: web.Auth?,
   request: web.Request,
 ) -> web.Response {
-  // The name server isn't the cause of a timeout if it answers promptly, or else at about its usual
-  // pace and soon enough to have left the court half of this call's time.
-  harmless_lookup = max(500ms, min(@lookup_time * 2, @time_left() / 2))
+  sent = @send_with_retries(step, path, auth, request)
+  if sent is :response(response) and response.ok() { return response }
+
+  fail Answer { outcome: blame(sent), step, note: sent.describe() }
+}
+
+// The client may give up on a connection before the time limit. Nothing has been sent by then, so
+// it's safe to try again.
+fn Attempt.send_with_retries(
+  self,
+  step: Step,
+  path: Url,
+  auth: web.Auth?,
+  request: web.Request,
+) -> SendResult {
+  time_for_call = @time_left()
   loop {
-    // A working court may close an idle connection just as it's reused, and the call would be lost.
-    network = web.Network { reuse: :never, connect_timeout: longest_handshake }
-    api = web.Client { site: @account.site, auth, network, timeout: @time_left() }
-    sent = api.send(path, request)
-    if sent is :response(response) and response.ok() { return response }
+    sent = @client(auth).send(path, request)
+    if sent is not :not_sent(:timed_out) { return sent }
 
-    if sent is :not_sent(:timed_out) {
-      // The client doesn't say whether it was waiting for the court or for a lookup of its own.
-      @account.look_up(step, max(@time_left(), harmless_lookup))
-
-      // It may have given up before the time limit. Nothing was sent, so it's safe to try again.
-      if @time_left() > 1s { continue }
-    }
-
-    fail Answer { outcome: blame(sent), step, note: sent.describe() }
+    @rule_out_name_server(step, time_for_call)
+    if @is_out_of_time() { return sent }
   }
+}
+
+// The client allows a TLS handshake no more than this, whatever it's asked for.
+const longest_handshake = 25s
+
+fn Attempt.client(self, auth: web.Auth?) -> web.Client {
+  // A working court may close an idle connection just as it's reused, and the call would be lost.
+  network = web.Network { reuse: :never, connect_timeout: longest_handshake }
+  web.Client { site: @account.site, auth, network, timeout: @time_left() }
+}
+
+// When a call times out unsent, the client doesn't say whether it was waiting for the court or for
+// a lookup of its own. So this looks the court up again, past the time limit if need be, and ends
+// the check as inconclusive unless that's answered.
+fn Attempt.rule_out_name_server(self, step: Step, time_for_call: Duration) {
+  harmless = longest_harmless_lookup(@first_lookup_time, time_for_call)
+  @account.look_up(step, max(@time_left(), harmless))
+}
+
+// A name server isn't the cause of a timeout if it answers promptly. Nor is a slower one, if it
+// keeps to about its usual pace, and that would have left the court half of the call's time.
+fn longest_harmless_lookup(first_lookup_time: Duration, time_for_call: Duration) -> Duration {
+  promptly = 500ms
+  at_usual_pace = first_lookup_time * 2
+  leaving_court_half = time_for_call / 2
+  max(promptly, min(at_usual_pace, leaving_court_half))
 }
 
 // A maintenance page often comes with a 200.

@@ -142,6 +142,13 @@ test blame {
 
 // ## The way to the court
 
+test longest_harmless_lookup {
+  10ms, 60s => 500ms
+  3s, 60s   => 6s
+  3s, 8s    => 4s
+  3s, 200ms => 500ms
+}
+
 // How long each stage of a call takes, before the fake court gets the request.
 data Way {
   lookup: Duration = 0s,
