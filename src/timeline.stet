@@ -161,6 +161,28 @@ fn count_shifts(found: Evidence, span: Span) -> List<Int> {
   counts
 }
 
+// What the checks say about one second.
+data Tally {
+  shifts: Int,   // how many shifts cover it
+  probes: Int,   // how many probes there are, including any that say nothing about it
+  failing: Int,  // how many of them saw it fail
+  passing: Int,  // how many saw it pass
+  is_near_failure: Bool,
+}
+
+fn Standard.is_enough(self, probes: Int) -> Bool { probes >= @required_probes }
+
+// This is the code that state_at checks, so the two must stay apart.
+fn Standard.judge(self, tally: Tally) -> State {
+  is_repeated_time = tally.shifts > 1
+  could_be_outage = tally.is_near_failure and @is_enough(tally.probes - tally.passing)
+
+  if is_repeated_time { return :unknown }
+  if @is_enough(tally.failing) { return :unavailable }
+  if could_be_outage { return :unknown }
+  if @is_enough(tally.passing) { :working } else { :unknown }
+}
+
 // Returns the state of each second of the span.
 pub fn states(found: Evidence, standard: Standard, span: Span) -> List<State> {
   claim result.size == span.end - span.start
@@ -170,17 +192,13 @@ pub fn states(found: Evidence, standard: Standard, span: Span) -> List<State> {
   passing = count_witnesses(found, :passed, standard.max_gap, span)
   shifts = count_shifts(found, span)
   near_failure = found.near_failures(standard.max_gap, span)
-  List.filled_by(span.size(), at => {
-    in_doubt = if near_failure[at] { found.by_probe.size - passing[at] } else { 0 }
-    standard.state(shifts[at], failing[at], in_doubt, passing[at])
-  })
-}
-
-fn Standard.state(self, shifts: Int, failing: Int, in_doubt: Int, passing: Int) -> State {
-  if shifts > 1 { return :unknown }
-  if failing >= @required_probes { return :unavailable }
-  if in_doubt >= @required_probes { return :unknown }
-  if passing >= @required_probes { :working } else { :unknown }
+  List.filled_by(span.size(), at => standard.judge(Tally {
+    shifts: shifts[at],
+    probes: found.by_probe.size,
+    failing: failing[at],
+    passing: passing[at],
+    is_near_failure: near_failure[at],
+  }))
 }
 
 // The seconds from `start` up to but not including `end`, counted from the start of the day.
