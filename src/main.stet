@@ -12,7 +12,9 @@ import ./archive
 import ./clerk
 import ./court { Line }
 import ./edition { Grounds, Ruling }
+import ./errors
 import ./filing
+import ./inquiry
 import ./record
 import ./statement
 import ./watch
@@ -160,10 +162,10 @@ fn run(command: Command) -> u8 {
 
   match command {
     :watch(folder, options) => watch_until_signal(folder.path(), options.via)
-    :draft(folder, date) => io.write_stdout(clerk.draft(folder.path(), date))
+    :draft(folder, date) => io.write_stdout(inquiry.draft(folder.path(), date))
     :issue(folder) => return issue(folder.path())
-    :list(folder) => clerk.list(folder.path(), line => print(line))
-    :show(folder, date, show) => io.write_stdout(clerk.show(folder.path(), date, show.correction))
+    :list(folder) => inquiry.list(folder.path(), line => print(line))
+    :show(folder, date, show) => io.write_stdout(inquiry.show(folder.path(), date, show.correction))
     :correct(folder, date, Correct { by, reason }) => {
       io.write_stdout(clerk.correct(folder.path(), date, Grounds { by, reason }))
     }
@@ -171,12 +173,12 @@ fn run(command: Command) -> u8 {
       print(clerk.rule(folder.path(), date, extension, Grounds { by, reason }))
     }
     :deadline(folder, DueDates { date, through }) => io.write_stdout(match through {
-      none => clerk.find_deadline(folder.path(), date).report()
-      some(last) => clerk.make_notice(folder.path(), date, last).join("")
+      none => inquiry.find_deadline(folder.path(), date).report()
+      some(last) => inquiry.make_notice(folder.path(), date, last).join("")
     })
     :check(options) => {
       account = filing.Account.from_environment() catch e {
-        fail clerk.BadSettings { problem: "{e}" }
+        fail errors.BadSettings { problem: "{e}" }
       }
 
       print(json.encode(filing.check(account, options.time_limit)))
@@ -190,9 +192,9 @@ fn main() -> u8 {
   command = cli.read<Command>("witness") catch e { return cli.report(e) }
   run(command) catch e {
     match e {
-      clerk.Refusal(refusal) => report(1, refusal.text())
-      clerk.BadSettings(bad) => io.report(2, "witness: {bad}")
-      clerk.MistakenNames(mistake) => report(2, mistake.text())
+      errors.Refusal(refusal) => report(1, refusal.text())
+      errors.BadSettings(bad) => io.report(2, "witness: {bad}")
+      errors.MistakenNames(mistake) => report(2, mistake.text())
       io.Error(failure) => io.report(3, "witness: {failure}")
       archive.Damaged(damaged) => report(4, damaged.text())
     }

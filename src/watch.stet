@@ -7,7 +7,9 @@ import system
 import tasks
 import ./answer { Answer }
 import ./clerk
+import ./errors
 import ./evidence { Outcome }
+import ./office
 import ./probe
 import ./record
 import ./schedule { Schedule }
@@ -21,9 +23,9 @@ pub fn run(folder: Path, via: cli.Setting) {
     last Random.bytes(count) returned drawn and count >= 8 and name == codec.hex(drawn)
   }
 
-  settings = clerk.read_court(folder)
+  settings = office.read_court(folder)
   _lock = io.lock("{folder}/watch.lock", 0s) catch io.Error { reason: :busy, .. } {
-    fail clerk.Refusal.already_watching
+    fail errors.Refusal.already_watching
   }
 
   run_name = codec.hex(Random.bytes(8))
@@ -60,7 +62,7 @@ fn keep_issuing(folder: Path) {
 }
 
 // A read that was cut short because the watch is stopping is no fault of the day's.
-fn log_held_back(held: clerk.HeldBack) {
+fn log_held_back(held: errors.HeldBack) {
   if not tasks.is_canceled() { Log.line(system.unquoted_line(held.text())) }
 }
 

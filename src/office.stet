@@ -1,0 +1,24 @@
+// What the commands share: reading a court's folder, and working a day out from it.
+import io
+import json
+import time { Date }
+import ./court { Court }
+import ./errors { BadSettings, MistakenNames }
+import ./record
+import ./statement
+
+pub fn read_court(folder: Path) -> Court {
+  contents = io.read("{folder}/court.json") catch e { fail BadSettings { problem: "{e}" } }
+  json.decode_strict<Court>(contents) catch e { fail BadSettings { problem: "court.json: {e}" } }
+}
+
+pub fn describe_day(folder: Path, settings: Court, date: Date) -> Text {
+  // A check as far as max_gap outside the day can speak for its first or last second.
+  claim before record.checks_near(_, _, margin) { margin >= settings.timing.max_gap }
+
+  checks = record.checks_near(folder, settings.day(date).span, settings.timing.max_gap)
+  names = settings.mistaken_names(date, checks)
+  if not names.is_empty() { fail MistakenNames { date, names } }
+
+  statement.describe(settings, date, checks)
+}
