@@ -45,28 +45,33 @@ pub fn issue_due<E>(folder: Path, report: fn(Str) fails E, warn: fn(HeldBack)) {
   statements.complete_copies()
 }
 
-// Returns the edition in force, which the day's next correction would replace.
-fn edition_to_replace(settings: Court, statements: Archive, date: Date) -> Edition {
+// Issues the day's next correction, which `revise` makes from the settings and the edition in
+// force.
+fn amend<E>(folder: Path, date: Date, revise: fn(Court, Edition) -> Edition fails E) -> Edition {
+  settings = office.read_court(folder)
+  _lock = archive.lock(folder)
+  var statements = Archive.open(folder)
+  statements.complete_copies()
+
   editions = statements.editions(date)
   latest = editions.last() else fail Refusal.not_issued(date)
   if not is_settled(settings, date, Clock.now()) { fail Refusal.not_settled(date) }
 
-  latest
+  correction = revise(settings, latest)
+  statements.add(correction)
+  correction
 }
 
 // Works an issued day out again from the record, under the settings as they are now. One that
 // would change nothing is refused, so it's safe to repeat a correction that may not have finished.
 pub fn correct(folder: Path, date: Date, grounds: Grounds) -> Text {
-  settings = office.read_court(folder)
-  _lock = archive.lock(folder)
-  var statements = Archive.open(folder)
-  statements.complete_copies()
-  latest = edition_to_replace(settings, statements, date)
-  description = office.describe_day(folder, settings, date)
-  if description == latest.description() { fail Refusal.nothing_to_correct(date) }
+  correction = amend(folder, date, (settings, latest) => {
+    description = office.describe_day(folder, settings, date)
+    if description == latest.description() { fail Refusal.nothing_to_correct(date) }
 
-  correction = latest.corrected(grounds, Clock.now(), description)
-  statements.add(correction)
+    latest.corrected(grounds, Clock.now(), description)
+  })
+
   correction.text
 }
 
@@ -75,16 +80,13 @@ pub fn correct(folder: Path, date: Date, grounds: Grounds) -> Text {
 pub fn rule(folder: Path, date: Date, ruling: Ruling, grounds: Grounds) -> Text {
   claim never uses record.checks_near
 
-  settings = office.read_court(folder)
-  _lock = archive.lock(folder)
-  var statements = Archive.open(folder)
-  statements.complete_copies()
-  latest = edition_to_replace(settings, statements, date)
-  found = latest.finding()
-  if found is not :undetermined { fail Refusal.not_undetermined(date, found) }
-  if latest.ruling() == ruling { fail Refusal.already_ruled(date, ruling) }
+  correction = amend(folder, date, (_, latest) => {
+    found = latest.finding()
+    if found is not :undetermined { fail Refusal.not_undetermined(date, found) }
+    if latest.ruling() == ruling { fail Refusal.already_ruled(date, ruling) }
 
-  correction = latest.ruled(ruling, grounds, Clock.now())
-  statements.add(correction)
+    latest.ruled(ruling, grounds, Clock.now())
+  })
+
   correction.summary().text()
 }

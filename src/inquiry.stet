@@ -7,12 +7,16 @@ import ./deadline { Deadline }
 import ./errors { Refusal }
 import ./office
 
+fn refuse_if_before_first_day(settings: Court, date: Date) {
+  if date < settings.first_day { fail Refusal.before_first_day(settings.first_day) }
+}
+
 // Describes a day as the record stands now, without issuing anything.
 pub fn draft(folder: Path, date: Date?) -> Text {
   settings = office.read_court(folder)
   today = settings.date_at(Clock.now())
   chosen = date else today
-  if chosen < settings.first_day { fail Refusal.before_first_day(settings.first_day) }
+  refuse_if_before_first_day(settings, chosen)
   if chosen > today { fail Refusal.not_begun(chosen) }
 
   "DRAFT, NOT AN ISSUED STATEMENT\nTime that hasn't been checked yet is unknown.\n\n"
@@ -60,7 +64,8 @@ pub fn find_deadline(folder: Path, due: Date) -> Deadline {
   // It changes nothing, and takes no lock that a watch could hold.
   claim never uses files except [files.read, io.sync]
 
-  settings = read_court_covering(folder, due)
+  settings = office.read_court(folder)
+  refuse_if_before_first_day(settings, due)
   walk_from(settings, Archive.open(folder), due)
 }
 
@@ -83,7 +88,8 @@ pub fn make_notice(folder: Path, first: Date, last: Date) -> List<Text> {
   claim before Deadline.notice_line(given, _) { last deadline.walk returned some(given) }
   claim if succeeds { walk_from never failed }
 
-  settings = read_court_covering(folder, first)
+  settings = office.read_court(folder)
+  refuse_if_before_first_day(settings, first)
   statements = Archive.open(folder)
   var found = walk_from(settings, statements, first), lines = List<Text>()
   for due in first.through(last) {
@@ -93,13 +99,6 @@ pub fn make_notice(folder: Path, first: Date, last: Date) -> List<Text> {
   }
 
   lines
-}
-
-fn read_court_covering(folder: Path, due: Date) -> Court {
-  settings = office.read_court(folder)
-  if due < settings.first_day { fail Refusal.before_first_day(settings.first_day) }
-
-  settings
 }
 
 fn walk_from(settings: Court, statements: Archive, due: Date) -> Deadline {
