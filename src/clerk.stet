@@ -1,10 +1,9 @@
 // The commands that add to a court's statements: issue, correct and rule.
-import io
 import time { Date }
 import ./archive { Archive }
 import ./court { Court }
 import ./edition { Edition, Grounds, Ruling }
-import ./errors { HeldBack, MistakenNames, Obstacle, Refusal }
+import ./errors { HeldBack, Refusal }
 import ./office
 import ./record
 
@@ -27,12 +26,7 @@ pub fn issue_due<E>(folder: Path, report: fn(Str) fails E, warn: fn(HeldBack)) {
   var statements = Archive.open(folder)
   for date in settings.first_day.through(settings.date_at(Clock.now())) {
     if statements.has(date) or not is_settled(settings, date, Clock.now()) { continue }
-    description = office.describe_day(folder, settings, date) catch e {
-      cause: Obstacle = match e {
-        io.Error(failure) => :unreadable(failure)
-        MistakenNames(mistake) => :mistaken(mistake)
-      }
-
+    description = office.describe_day(folder, settings, date) catch cause {
       warn(HeldBack { date, cause })
       continue
     }

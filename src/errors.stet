@@ -11,16 +11,6 @@ pub BadSettings is Shown {
   fn text(self) -> LogLine { @problem }
 }
 
-// Unlike other bad settings, these only stop the work on one day.
-pub data MistakenNames { date: Date, names: List<Text> }
-
-pub MistakenNames is Shown {
-  fn text(self) -> Text {
-    quoted = @names.map(name => json.encode(name))
-    "court.json disregards an unknown probe on {@date}: {quoted.join(", ")}"
-  }
-}
-
 pub type Refusal =
   | before_first_day(Date)
   | not_begun(Date)
@@ -51,15 +41,24 @@ pub Refusal is Shown {
   }
 }
 
-// A day that's due, but can't be worked out until the cause is mended.
-pub data HeldBack { date: Date, cause: Obstacle }
-pub type Obstacle = unreadable(io.Error) | mistaken(MistakenNames)
+// Why one day can't be worked out. Unlike bad settings, it doesn't stop the work on any other.
+pub type Obstacle = unreadable_checks(io.Error) | mistaken_names(Date, List<Text>)
 
-pub HeldBack is Shown {
+pub Obstacle is Shown {
   fn text(self) -> Text {
-    "{@date} is held back: " + match @cause {
-      :unreadable(failure) => "{failure}"
-      :mistaken(mistake) => "{mistake}"
+    match self {
+      :unreadable_checks(failure) => "{failure}"
+      :mistaken_names(date, names) => {
+        quoted = names.map(name => json.encode(name))
+        "court.json disregards an unknown probe on {date}: {quoted.join(", ")}"
+      }
     }
   }
+}
+
+// A day that's due, but can't be worked out until the cause is mended.
+pub data HeldBack { date: Date, cause: Obstacle }
+
+pub HeldBack is Shown {
+  fn text(self) -> Text { "{@date} is held back: {@cause}" }
 }

@@ -12,7 +12,7 @@ import ./archive
 import ./clerk
 import ./court { Line }
 import ./edition { Grounds, Ruling }
-import ./errors
+import ./errors { BadSettings, Obstacle, Refusal }
 import ./filing
 import ./inquiry
 import ./record
@@ -135,20 +135,27 @@ fn watch_until_signal(folder: Path, via: cli.Setting) {
   if received is some(signal) { Signals.exit_with_signal(signal) }
 }
 
-fn report(code: u8, message: Str) -> u8 {
-  io.report(code, "witness: {system.unquoted_line(message)}")
+table Exit           | code: u8 {
+  refused            | 1
+  bad_settings       | 2
+  cant_read_or_write | 3
+  damaged            | 4
+}
+
+table exit_for(obstacle: Obstacle) -> Exit {
+  :mistaken_names(_, _) => :bad_settings
+  :unreadable_checks(_) => :cant_read_or_write
+}
+
+fn report(exit: Exit, message: Str) -> u8 {
+  io.report(exit.code, "witness: {system.unquoted_line(message)}")
 }
 
 // Returns the exit code, which is the highest of those for the days that are held back.
 fn issue(folder: Path) -> u8 {
   var highest: u8 = 0
   clerk.issue_due(folder, print, held => {
-    code: u8 = match held.cause {
-      :mistaken(_) => 2
-      :unreadable(_) => 3
-    }
-
-    highest = max(highest, report(code, held.text()))
+    highest = max(highest, report(exit_for(held.cause), held.text()))
   })
 
   highest
@@ -177,9 +184,7 @@ fn run(command: Command) -> u8 {
       some(last) => inquiry.make_notice(folder.path(), date, last).join("")
     })
     :check(options) => {
-      account = filing.Account.from_environment() catch e {
-        fail errors.BadSettings { problem: "{e}" }
-      }
+      account = filing.Account.from_environment() catch e { fail BadSettings { problem: "{e}" } }
 
       print(json.encode(filing.check(account, options.time_limit)))
     }
@@ -192,11 +197,11 @@ fn main() -> u8 {
   command = cli.read<Command>("witness") catch e { return cli.report(e) }
   run(command) catch e {
     match e {
-      errors.Refusal(refusal) => report(1, refusal.text())
-      errors.BadSettings(bad) => io.report(2, "witness: {bad}")
-      errors.MistakenNames(mistake) => report(2, mistake.text())
-      io.Error(failure) => io.report(3, "witness: {failure}")
-      archive.Damaged(damaged) => report(4, damaged.text())
+      Refusal(refusal) => report(:refused, refusal.text())
+      BadSettings(bad) => io.report(Exit.bad_settings.code, "witness: {bad}")
+      Obstacle(obstacle) => report(exit_for(obstacle), obstacle.text())
+      io.Error(failure) => io.report(Exit.cant_read_or_write.code, "witness: {failure}")
+      archive.Damaged(damaged) => report(:damaged, damaged.text())
     }
   }
 }

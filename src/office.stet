@@ -3,7 +3,7 @@ import io
 import json
 import time { Date }
 import ./court { Court }
-import ./errors { BadSettings, MistakenNames }
+import ./errors { BadSettings, Obstacle }
 import ./record
 import ./statement
 
@@ -16,9 +16,12 @@ pub fn describe_day(folder: Path, settings: Court, date: Date) -> Text {
   // A check as far as max_gap outside the day can speak for its first or last second.
   claim before record.checks_near(_, _, margin) { margin >= settings.timing.max_gap }
 
-  checks = record.checks_near(folder, settings.day(date).span, settings.timing.max_gap)
+  checks = record.checks_near(folder, settings.day(date).span, settings.timing.max_gap) catch e {
+    fail Obstacle.unreadable_checks(e)
+  }
+
   names = settings.mistaken_names(date, checks)
-  if not names.is_empty() { fail MistakenNames { date, names } }
+  if not names.is_empty() { fail Obstacle.mistaken_names(date, names) }
 
   statement.describe(settings, date, checks)
 }
