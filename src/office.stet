@@ -14,8 +14,6 @@ pub fn read_court(folder: Path) -> Court {
 
 pub fn describe_day(folder: Path, settings: Court, date: Date) -> Text {
   // A check as far as max_gap outside the day can speak for its first or last second.
-  claim before record.checks_near(_, _, margin) { margin >= settings.timing.max_gap }
-
   checks = record.checks_near(folder, settings.day(date).span, settings.timing.max_gap) catch e {
     fail Obstacle.unreadable_checks(e)
   }
