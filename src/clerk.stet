@@ -18,22 +18,22 @@ fn is_settled(settings: Court, date: Date, now: Moment) -> Bool {
   now.seconds() >= settings.day(date).span.end + wait
 }
 
-// Issues each statement that's due, even for a day when the witness never ran, and tells `report`.
-// It tells `warn` of each day that's held back, and goes on to the next.
-pub fn issue_due<E>(folder: Path, report: fn(Str) fails E, warn: fn(HeldBack)) {
+// Issues each statement that's due, even for a day when the witness never ran. A day that's held
+// back is passed to `on_held_back`, and doesn't stop the next.
+pub fn issue_due<E>(folder: Path, on_issued: fn(Str) fails E, on_held_back: fn(HeldBack)) {
   settings = office.read_court(folder)
   _lock = archive.lock(folder)
   var statements = Archive.open(folder)
   for date in settings.first_day.through(settings.date_at(Clock.now())) {
     if statements.has(date) or not is_settled(settings, date, Clock.now()) { continue }
     description = office.describe_day(folder, settings, date) catch cause {
-      warn(HeldBack { date, cause })
+      on_held_back(HeldBack { date, cause })
       continue
     }
 
     original = Edition.original(date, Clock.now(), description)
     statements.add(original)
-    report("issued {date}: {original.finding().words}")
+    on_issued("issued {date}: {original.finding().words}")
   }
 
   statements.complete_copies()

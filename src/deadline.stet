@@ -8,9 +8,11 @@ import ./finding { Finding }
 
 // Where a day stands: by its text in force, or by the calendar if it has no statement.
 type Standing = issued(Summary) | unissued(is_open: Bool)
-data Day { date: Date, standing: Standing }
 
-Day is Shown {
+// A day that the walk came to.
+data VisitedDay { date: Date, standing: Standing }
+
+VisitedDay is Shown {
   fn text(self) -> Text {
     match @standing {
       :issued(summary) => summary.text()
@@ -36,14 +38,14 @@ table move_by_text(found: Finding, ruling: Ruling?) -> Move {
   :undetermined                 | none           => :stop(:needs_ruling)
 }
 
-fn Day.move(self) -> Move {
+fn VisitedDay.move(self) -> Move {
   match @standing {
     :issued(summary) => move_by_text(summary.finding, summary.ruling)
     :unissued(is_open) => if is_open { :stop(:needs_statement) } else { :go_on }
   }
 }
 
-spec fn may_pass_over(day: Day) -> Bool {
+spec fn may_pass_over(day: VisitedDay) -> Bool {
   match day.standing {
     :issued(text) => text.finding is :may_qualify | :court_closed
       or (text.finding is :undetermined and text.ruling is some(:granted))
@@ -51,12 +53,12 @@ spec fn may_pass_over(day: Day) -> Bool {
   }
 }
 
-spec fn is_undecided(day: Day) -> Bool {
+spec fn is_undecided(day: VisitedDay) -> Bool {
   day.standing is :issued(text) and text.finding is :undetermined and text.ruling is none
 }
 
 // The days that the walk passed over, and the one that stopped it.
-pub type Deadline { passed: List<Day>, day: Day, stop: Stop }
+pub type Deadline { passed: List<VisitedDay>, day: VisitedDay, stop: Stop }
   claim (every each in @passed { may_pass_over(each) }) and not may_pass_over(@day)
   claim every index, each in @passed {
     each.date.day_number() + @passed.size == @day.date.day_number() + index
@@ -64,7 +66,8 @@ pub type Deadline { passed: List<Day>, day: Day, stop: Stop }
   claim (@stop is :needs_ruling) == is_undecided(@day)
   claim (@stop is :needs_statement) == (@day.standing is :unissued(_))
 
-pub fn Deadline.report(self) -> Text {
+// Returns a line for each day of the walk, and then one with the deadline.
+pub fn Deadline.explanation(self) -> Text {
   // Nobody is given a date as final while its day has yet to be decided.
   claim if is_undecided(@day) { result.ends_with(", pending a ruling\n") }
   claim if @day.standing is :unissued(_) { result.ends_with(", pending its statement\n") }
@@ -111,14 +114,14 @@ pub fn Deadline.notice_line(self, due: Date) -> Text {
 fn with_weekday(date: Date) -> Text { zone.format("%A %F", date.start_of_day()) }
 
 // An issued day goes by its own latest text, and only a day with none goes by the calendar.
-spec fn is_current(day: Day, settings: Court, statements: Archive) -> Bool {
+spec fn is_current(day: VisitedDay, settings: Court, statements: Archive) -> Bool {
   match day.standing {
     :issued(text) => text.date == day.date and text.number + 1 == statements.next_number(day.date)
     :unissued(is_open) => not statements.has(day.date) and is_open == settings.is_open(day.date)
   }
 }
 
-fn read_day(settings: Court, statements: Archive, date: Date) -> Day {
+fn read_day(settings: Court, statements: Archive, date: Date) -> VisitedDay {
   claim if succeeds {
     result.date == date and is_current(result, settings, statements)
   }
@@ -132,8 +135,8 @@ fn read_day(settings: Court, statements: Archive, date: Date) -> Day {
 
   editions = statements.editions(date)
   match editions.last() {
-    some(latest) => Day { date, standing: :issued(latest.summary()) }
-    none => Day { date, standing: :unissued(settings.is_open(date)) }
+    some(latest) => VisitedDay { date, standing: :issued(latest.summary()) }
+    none => VisitedDay { date, standing: :unissued(settings.is_open(date)) }
   }
 }
 
@@ -160,7 +163,7 @@ pub fn walk(settings: Court, statements: Archive, due: Date) -> Deadline? {
   // the dates, which a notice would repeat for each of its walks.
   is_ever_open = not settings.open_on.is_empty()
   last_issued = if is_ever_open { none } else { statements.dates().last() }
-  var passed = List<Day>(), date = due
+  var passed = List<VisitedDay>(), date = due
   while is_ever_open or (last_issued is some(last) and date <= last) {
     // `passed` has each day from `due` up to `date`, in order.
     invariant date.day_number() == due.day_number() + passed.size

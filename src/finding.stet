@@ -15,11 +15,14 @@ pub data Window { start: Size, end: Size, needed: Size, is_continuous: Bool } wh
 // Whether a sum of lost time leaves the unknown seconds out, or takes them all for an outage.
 pub type Reckoning = confirmed | at_worst
 
-fn is_lost(state: State, reckoning: Reckoning) -> Bool {
+fn counts_as_lost(state: State, reckoning: Reckoning) -> Bool {
   state is :unavailable or (state is :unknown and reckoning is :at_worst)
 }
 
-spec fn was_lost(state: State, reckoning: Reckoning) -> Bool {
+// The claims go by this definition, and not by counts_as_lost, which is the code that they check.
+// If the two were one function, a slip in it would change the claims too, and they'd still be
+// proved.
+spec fn is_lost_by_definition(state: State, reckoning: Reckoning) -> Bool {
   match reckoning {
     :confirmed => state is :unavailable
     :at_worst => state is not :working
@@ -27,7 +30,7 @@ spec fn was_lost(state: State, reckoning: Reckoning) -> Bool {
 }
 
 spec fn all_lost(seconds: [State], start: Int, end: Int, reckoning: Reckoning) -> Bool {
-  every at in start..end { was_lost(seconds[at], reckoning) }
+  every at in start..end { is_lost_by_definition(seconds[at], reckoning) }
 }
 
 // At least `length` seconds of the window were lost, and on end if it's a continuous one.
@@ -38,7 +41,8 @@ spec fn has_lost(seconds: [State], window: Window, length: Int, reckoning: Recko
         all_lost(seconds, first, first + length, reckoning)
       }
     } else {
-      seconds[window.start..window.end].count(state => was_lost(state, reckoning)) >= length
+      seconds[window.start..window.end].count(state => is_lost_by_definition(state, reckoning))
+        >= length
     }
 }
 
@@ -56,16 +60,16 @@ pub fn Window.lost_time(self, seconds: [State], reckoning: Reckoning) -> Size {
   claim not has_lost(seconds, self, result + 1, reckoning)
 
   if not @is_continuous {
-    return seconds[@start..@end].count(state => is_lost(state, reckoning))
+    return seconds[@start..@end].count(state => counts_as_lost(state, reckoning))
   }
 
   var longest: Size = 0, run_start = @start
   for at in @start..@end {
     invariant @start <= run_start <= at and at - run_start <= longest
     invariant all_lost(seconds, run_start, at, reckoning)
-    invariant run_start == @start or not was_lost(seconds[run_start - 1], reckoning)
+    invariant run_start == @start or not is_lost_by_definition(seconds[run_start - 1], reckoning)
 
-    if is_lost(seconds[at], reckoning) {
+    if counts_as_lost(seconds[at], reckoning) {
       longest = max(longest, at + 1 - run_start)
     } else {
       run_start = at + 1

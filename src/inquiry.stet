@@ -32,9 +32,9 @@ pub fn show(folder: Path, date: Date, number: Size?) -> Text {
   (editions.get(chosen) else fail Refusal.no_such_correction(date, chosen)).text
 }
 
-// Tells `report` each day's finding, and each hole before the latest. A damaged statement fails the
-// call, but only at the end, so that it doesn't hide the other days.
-pub fn list<E>(folder: Path, report: fn(Str) fails E) {
+// Gives `print` a line for each day's finding, and for each hole before the latest. A damaged
+// statement fails the call, but only at the end, so that it doesn't hide the other days.
+pub fn list<E>(folder: Path, print: fn(Str) fails E) {
   settings = office.read_court(folder)
   statements = Archive.open(folder)
   issued = statements.dates()
@@ -43,18 +43,18 @@ pub fn list<E>(folder: Path, report: fn(Str) fails E) {
   var damage: archive.Damaged? = none
   for date in (issued + holes).sorted() {
     if not statements.has(date) {
-      report("{date}  NOT ISSUED")
+      print("{date}  NOT ISSUED")
       continue
     }
 
     editions = statements.editions(date) catch archive.Damaged(damaged) {
       damage = damaged
-      report("{date}  DAMAGED")
+      print("{date}  DAMAGED")
       continue
     }
 
     latest = editions.last() else panic("a listed day has a statement")
-    report(latest.summary().text())
+    print(latest.summary().text())
   }
 
   if damage is some(damaged) { fail damaged }

@@ -147,7 +147,8 @@ table exit_for(obstacle: Obstacle) -> Exit {
   :unreadable_checks(_) => :cant_read_or_write
 }
 
-fn report(exit: Exit, message: Str) -> u8 {
+// Writes the message to standard error, and returns the exit code.
+fn complain(exit: Exit, message: Str) -> u8 {
   io.report(exit.code, "witness: {system.unquoted_line(message)}")
 }
 
@@ -155,7 +156,7 @@ fn report(exit: Exit, message: Str) -> u8 {
 fn issue(folder: Path) -> u8 {
   var highest: u8 = 0
   clerk.issue_due(folder, print, held => {
-    highest = max(highest, report(exit_for(held.cause), held.text()))
+    highest = max(highest, complain(exit_for(held.cause), held.text()))
   })
 
   highest
@@ -180,7 +181,7 @@ fn run(command: Command) -> u8 {
       print(clerk.rule(folder.path(), date, extension, Grounds { by, reason }))
     }
     :deadline(folder, DueDates { date, through }) => io.write_stdout(match through {
-      none => inquiry.find_deadline(folder.path(), date).report()
+      none => inquiry.find_deadline(folder.path(), date).explanation()
       some(last) => inquiry.make_notice(folder.path(), date, last).join("")
     })
     :check(options) => {
@@ -197,11 +198,11 @@ fn main() -> u8 {
   command = cli.read<Command>("witness") catch e { return cli.report(e) }
   run(command) catch e {
     match e {
-      Refusal(refusal) => report(:refused, refusal.text())
+      Refusal(refusal) => complain(:refused, refusal.text())
       BadSettings(bad) => io.report(Exit.bad_settings.code, "witness: {bad}")
-      Obstacle(obstacle) => report(exit_for(obstacle), obstacle.text())
+      Obstacle(obstacle) => complain(exit_for(obstacle), obstacle.text())
       io.Error(failure) => io.report(Exit.cant_read_or_write.code, "witness: {failure}")
-      archive.Damaged(damaged) => report(:damaged, damaged.text())
+      archive.Damaged(damaged) => complain(:damaged, damaged.text())
     }
   }
 }
