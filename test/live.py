@@ -1,36 +1,12 @@
 #!/usr/bin/env python3
 """Runs the built witness and real probe processes against a small court, through an outage and a pause."""
-import datetime, hashlib, http.server, json, os, pathlib, re, signal, subprocess, threading, time
+import datetime, hashlib, json, os, pathlib, re, signal, subprocess, sys, time
+
+sys.dont_write_bytecode = True
+from fake_court import PASSWORD, FakeCourt
 
 PROGRAM = os.environ["PROGRAM"]
-
-
-class Court(http.server.BaseHTTPRequestHandler):
-    is_down = False
-
-    def respond(self, status, fields):
-        body = json.dumps(fields).encode()
-        self.send_response(status)
-        self.send_header("content-length", str(len(body)))
-        self.end_headers()
-        self.wfile.write(body)
-
-    def do_POST(self):
-        body = self.rfile.read(int(self.headers["content-length"]))
-        if self.path == "/sign-in":
-            self.respond(200 if json.loads(body)["password"] == "placeholder" else 401, {"token": "t"})
-        else:
-            self.respond(503 if Court.is_down else 201, {"id": hashlib.sha256(body).hexdigest()})
-
-    def do_GET(self):
-        self.respond(200, {"sha256": self.path.split("/")[2]})
-
-    def log_message(self, *_):
-        pass
-
-
-server = http.server.ThreadingHTTPServer(("127.0.0.1", 0), Court)
-threading.Thread(target=server.serve_forever, daemon=True).start()
+court = FakeCourt(keeps_alive=False)
 
 # The court's clock is set near noon, so that the test never crosses its midnight.
 hours_ahead = 12 - datetime.datetime.now(datetime.timezone.utc).hour
@@ -54,7 +30,7 @@ pathlib.Path("court/court.json").write_text(json.dumps({
 pathlib.Path("reach").write_text(f"""#!/bin/sh
 [ "$1" = unreachable ] && echo 'no route to host' >&2 && exit 255
 [ "$1" = lingering ] && sleep 3 &
-COURT_URL=http://127.0.0.1:{server.server_port} COURT_USER=u COURT_PASSWORD=placeholder exec '{PROGRAM}' check
+COURT_URL=http://127.0.0.1:{court.server_port} COURT_USER=u COURT_PASSWORD={PASSWORD} exec '{PROGRAM}' check
 """)
 os.chmod("reach", 0o755)
 
@@ -85,7 +61,7 @@ try:
     wait_until_seen("working", time.time())
     assert periods("unavailable") == []
 
-    Court.is_down = True
+    court.is_down = True
     wait_until_seen("unavailable", time.time())
 
     witness.send_signal(signal.SIGSTOP)
@@ -95,7 +71,7 @@ try:
     witness.send_signal(signal.SIGCONT)
     wait_until_seen("unavailable", resumed)
 
-    Court.is_down = False
+    court.is_down = False
     recovered = time.time()
     wait_until_seen("working", recovered)
 

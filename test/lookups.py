@@ -7,7 +7,7 @@ port for UDP, and a court has it for TCP.
 import concurrent.futures, os, shutil, socket, subprocess, sys, threading, time
 
 sys.dont_write_bytecode = True
-from connections import check, make_certificates, serve, shake_hands
+from fake_court import FakeCourt, check, make_certificates, shake_hands
 
 
 def answer_to(query):
@@ -34,7 +34,7 @@ def serve_names(port, answers, delay):
 
 
 def expect(outcome, greet, time_limit, answers=999, delay=0):
-    port = serve(greet)
+    port = FakeCourt(greet).server_port
     serve_names(port, answers, delay)
     all_serving.wait()  # A check's own socket could otherwise take a name server's port.
     redirect = f"strace -f -o /dev/null -e trace=connect --inject=connect:poke_enter=@arg2=0200{port:04x}7f000001"
