@@ -1,7 +1,8 @@
 """What the scripts share: a court on the loopback address, its TLS, and a way to run a check on it."""
-import hashlib, http.server, json, os, select, ssl, subprocess, threading, time
+import concurrent.futures, hashlib, http.server, json, os, select, ssl, subprocess, threading, time
 
 PASSWORD = "placeholder"
+FOREVER = 999  # seconds, which is longer than any script runs
 
 
 class FakeCourt(http.server.ThreadingHTTPServer):
@@ -83,9 +84,19 @@ def shake_hands(delays=(), certificate="good.pem", only_cipher=None):
     return greet
 
 
+def never_greet(_):
+    time.sleep(FOREVER)
+
+
 def check(url, time_limit, run_by=()):
     """Returns the check's answer, and the seconds that it took."""
     variables = dict(os.environ, COURT_URL=url, COURT_USER="u", COURT_PASSWORD=PASSWORD, SSL_CERT_FILE=os.path.abspath("roots.pem"))
     began = time.monotonic()
     answer = subprocess.check_output([*run_by, os.environ["PROGRAM"], "check", "--time-limit", f"{time_limit}s"], env=variables)
     return json.loads(answer), time.monotonic() - began
+
+
+def try_side_by_side(try_case, cases):
+    """Tries all the cases at once, since most of their time is spent waiting."""
+    with concurrent.futures.ThreadPoolExecutor(len(cases)) as pool:
+        list(pool.map(try_case, cases))

@@ -4,10 +4,10 @@
 strace points each of the check's sockets at one port on the loopback address. A name server has that
 port for UDP, and a court has it for TCP.
 """
-import concurrent.futures, os, shutil, socket, subprocess, sys, threading, time
+import dataclasses, os, shutil, socket, subprocess, sys, threading, typing
 
 sys.dont_write_bytecode = True
-from fake_court import FakeCourt, check, make_certificates, shake_hands
+from fake_court import FakeCourt, check, make_certificates, never_greet, shake_hands, try_side_by_side
 
 
 def answer_to(query):
@@ -33,19 +33,25 @@ def serve_names(port, answers, delay):
     threading.Thread(target=run, daemon=True).start()
 
 
-def expect(outcome, greet, time_limit, answers=999, delay=0):
-    port = FakeCourt(greet).server_port
-    serve_names(port, answers, delay)
+@dataclasses.dataclass
+class Case:
+    what: str
+    greet: typing.Callable
+    outcome: str
+    time_limit: int
+    queries_answered: int = sys.maxsize
+    answer_delay: int = 0
+
+
+def try_case(case):
+    port = FakeCourt(case.greet).server_port
+    serve_names(port, case.queries_answered, case.answer_delay)
     all_serving.wait()  # A check's own socket could otherwise take a name server's port.
     redirect = f"strace -f -o /dev/null -e trace=connect --inject=connect:poke_enter=@arg2=0200{port:04x}7f000001"
-    answer, seconds = check("https://court.example", time_limit, redirect.split())
-    case = (time_limit, answers, delay, answer, seconds)
-    assert answer["outcome"] == outcome, case
-    assert ("lookup" in answer.get("note", "")) == (outcome == "inconclusive"), case
-
-
-def never_greet(_):
-    time.sleep(999)
+    answer, seconds = check("https://court.example", case.time_limit, redirect.split())
+    details = (case.what, answer, seconds)
+    assert answer["outcome"] == case.outcome, details
+    assert ("lookup" in answer.get("note", "")) == (case.outcome == "inconclusive"), details
 
 
 def never_respond(connection):
@@ -58,14 +64,16 @@ if not shutil.which("strace") or subprocess.run(["strace", "-o", "/dev/null", "t
 
 make_certificates()
 cases = [
-    ("inconclusive", shake_hands(), 60, 0),
-    ("inconclusive", shake_hands(), 1, 0),
-    *[("inconclusive", shake_hands(), 5, answers) for answers in (1, 2, 3, 4)],
-    ("passed", shake_hands(), 60),
-    ("failed", never_respond, 5),
-    ("failed", never_greet, 5),
-    ("failed", never_greet, 15, 999, 1),
+    Case("the name server is silent", shake_hands(), "inconclusive", time_limit=60, queries_answered=0),
+    Case("the name server is silent for a short time limit", shake_hands(), "inconclusive", time_limit=1, queries_answered=0),
+    *[
+        Case(f"the name server falls silent after query {count}", shake_hands(), "inconclusive", time_limit=5, queries_answered=count)
+        for count in (1, 2, 3, 4)
+    ],
+    Case("all is well", shake_hands(), "passed", time_limit=60),
+    Case("the court never responds", never_respond, "failed", time_limit=5),
+    Case("the court never shakes hands", never_greet, "failed", time_limit=5),
+    Case("the court never shakes hands, and the name server is slow", never_greet, "failed", time_limit=15, answer_delay=1),
 ]
 all_serving = threading.Barrier(len(cases), timeout=60)
-with concurrent.futures.ThreadPoolExecutor(len(cases)) as pool:
-    list(pool.map(lambda case: expect(*case), cases))
+try_side_by_side(try_case, cases)
