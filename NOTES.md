@@ -31,7 +31,6 @@ None is open. The owner has decided these:
 - **Is a pause of up to three seconds downtime?** No, since a busy machine makes such pauses.
 - **What if a day's latest file is lost with its copy?** That isn't noticed, which is an accepted limit
   of rule 5: the earlier text is back in force, or the day is issued afresh. No register is kept elsewhere.
-- **What of REVIEWS.md's points 2 to 9, 11 and 12?** They stay as built, as accepted limits.
 
 ## Rules that must always hold
 1. Every second of a day is in exactly one state: working, unavailable or unknown.
