@@ -98,11 +98,15 @@ None is open. The owner has decided these:
   lapsed doesn't come back if a later correction restores that description.
 - A text with a ruling is damaged, whatever its digest, unless it's a correction that repeats the
   undetermined description before it.
-- `rule` reports damage before any refusal. It refuses the ruling that's in force even with another
-  name or reason. Like `correct`, it accepts an issued day from before `first_day`, though `deadline`
+- `rule` refuses a day that has no statement, isn't undetermined or wouldn't be due yet, but reports damage
+  first. It refuses the ruling that's in force, even with another name or reason.
+  Like `correct`, it accepts an issued day from before `first_day`, though `deadline`
   refuses to start there.
 - No day would ever stop a deadline's walk if `open_on` is empty and no issued day stops it, or if it
   passes over 9999-12-31.
+- When `deadline` fails, it prints nothing on standard output. It refuses a walk that no day would stop,
+  and exits with 4 if it reaches a damaged day. A notice fails as its earliest failing due date would, and
+  exits with 2 if `--through` isn't a date, or is before the first due date.
 - `deadline` exits with 3 if it can't list the statements or their copies, or read a day that it reaches.
 - A notice reads court.json and lists the statements once, so a text that's issued after that shows in
   none of its lines. A bad `--through` is reported before anything in the folder.
