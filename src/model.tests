@@ -1,5 +1,5 @@
 // Compares what a statement prints with a plain model, for generated courts and records. The model
-// is written from the spec and NOTES.md, and must share no code with the witness.
+// is written from the rules in README.md and NOTES.md, and must share no code with the witness.
 import random
 import ./court { ClockTime, Court, FaultyProbe, Threshold, Timing }
 import ./evidence { Check, Outcome }
