@@ -174,13 +174,12 @@ fn Standard.is_enough(self, probes: Int) -> Bool { probes >= @required_probes }
 
 // This is the code that state_at checks, so the two must stay apart.
 fn Standard.judge(self, tally: Tally) -> State {
-  is_repeated_time = tally.shifts > 1
-  could_be_outage = tally.is_near_failure and @is_enough(tally.probes - tally.passing)
-
-  if is_repeated_time { return :unknown }
+  if tally.shifts > 1 { return :unknown }
   if @is_enough(tally.failing) { return :unavailable }
-  if could_be_outage { return :unknown }
-  if @is_enough(tally.passing) { :working } else { :unknown }
+  if not @is_enough(tally.passing) { return :unknown }
+
+  could_be_outage = tally.is_near_failure and @is_enough(tally.probes - tally.passing)
+  if could_be_outage { :unknown } else { :working }
 }
 
 // Returns the state of each second of the span.
